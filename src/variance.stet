@@ -1,0 +1,117 @@
+// The numbers that a row shows, and whether they're good news.
+import ./money { Amounts, Cents, Kind, Local, Rates }
+
+// What figures are rounded to when they're printed.
+pub table Unit | in_cents: Int {
+  exact        | 1
+  ones         | 100
+  thousands    | 100_000
+  millions     | 100_000_000
+}
+
+// A row's numbers as an accountant writes them: a cost is positive, and so is spending too much.
+pub type Figures {
+  pub readonly kind: Kind,
+  pub readonly budget: i128,
+  pub readonly actual: i128,
+  pub readonly difference: i128,
+  pub readonly operating: i128,
+  pub readonly currency: i128,
+}
+  claim @operating + @currency == @difference
+  claim @actual - @budget == @difference
+
+fn in_unit(profit: Cents, kind: Kind, unit: Unit) -> i128 {
+  money.divide_rounded(if kind == :income { profit } else { -profit }, unit.in_cents)
+}
+
+// The three amounts are rounded first and subtracted afterward. Rounding each difference by itself
+// would be a little closer, but the row would no longer add up.
+pub fn Figures.of(amounts: Amounts, kind: Kind, unit: Unit) -> Figures {
+  claim result.kind == kind
+  claim is_nearest(result.budget, amounts.budget, kind, unit)
+  claim is_nearest(result.actual, amounts.actual, kind, unit)
+  claim is_nearest(result.budget + result.operating, amounts.constant, kind, unit)
+
+  budget = in_unit(amounts.budget, kind, unit)
+  constant = in_unit(amounts.constant, kind, unit)
+  actual = in_unit(amounts.actual, kind, unit)
+  Figures {
+    kind,
+    budget,
+    actual,
+    difference: actual - budget,
+    operating: constant - budget,
+    currency: actual - constant,
+  }
+}
+
+spec fn is_nearest(figure: Int, profit: Int, kind: Kind, unit: Unit) -> Bool {
+  exact = if kind == :income { profit } else { -profit }
+  -unit.in_cents <= 2 * (figure * unit.in_cents - exact) <= unit.in_cents
+}
+
+pub type Effect = favorable | unfavorable | neutral
+
+// What one of this row's differences does to profit.
+pub fn Figures.effect(self, change: i128) -> Effect {
+  if change == 0 { return :neutral }
+  if (change > 0) == (@kind == :income) { :favorable } else { :unfavorable }
+}
+
+// The difference in tenths of a percent of the budget's size, so it has the difference's sign even
+// when the budget is a loss. It's none when a percentage would mislead.
+pub fn Figures.percent_in_tenths(self) -> i128? {
+  claim (result is none) == (@budget == 0 or @budget * @actual < 0)
+  claim if result is some(tenths) {
+    2 * (tenths * @budget.abs() - 1000 * @difference).abs() <= @budget.abs()
+  }
+
+  if @budget == 0 or @budget.sign() == -@actual.sign() { return none }
+  money.divide_rounded(1000 * @difference, @budget.abs())
+}
+
+// Whether an effect is what a change in profit deserves. Only rounding may make it neutral.
+spec fn follows_profit(effect: Effect, before: Int, after: Int, unit: Unit) -> Bool {
+  match effect {
+    :favorable => after > before
+    :unfavorable => after < before
+    :neutral => -unit.in_cents < after - before < unit.in_cents
+  }
+}
+
+pub proof fn effects_follow_profit(amounts: Amounts, kind: Kind, unit: Unit) {
+  claim if Figures.of(amounts, kind, unit) returns row {
+    follows_profit(row.effect(row.difference), amounts.budget, amounts.actual, unit)
+      and follows_profit(row.effect(row.operating), amounts.budget, amounts.constant, unit)
+      and follows_profit(row.effect(row.currency), amounts.constant, amounts.actual, unit)
+  }
+}
+
+// This holds even when the cost is folded into a row of the other kind, such as a profit.
+pub proof fn higher_costs_are_never_good_news(
+  budget: Local,
+  actual: Local,
+  rates: Rates,
+  shown_as: Kind,
+  unit: Unit,
+) {
+  spec row = Figures.of(money.convert(:expense, budget, actual, rates), shown_as, unit)
+  claim if actual >= budget { row.effect(row.operating) != :favorable }
+  claim if actual >= 0 and rates.actual >= rates.planned { row.effect(row.currency) != :favorable }
+  claim if actual.units * rates.actual.units >= budget.units * rates.planned.units {
+    row.effect(row.difference) != :favorable
+  }
+}
+
+pub proof fn rates_and_performance_stay_apart(
+  kind: Kind,
+  budget: Local,
+  actual: Local,
+  rates: Rates,
+  unit: Unit,
+) {
+  spec row = Figures.of(money.convert(kind, budget, actual, rates), kind, unit)
+  claim if actual == budget { row.operating == 0 }
+  claim if rates.actual == rates.planned { row.currency == 0 }
+}
