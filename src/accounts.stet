@@ -1,0 +1,104 @@
+// The account tree, which every division shares.
+import ./input { Problem, Record }
+import ./money { Kind }
+
+// The tree is walked by recursion, so a deeper one is refused before it can overflow the stack.
+const max_levels = 1000
+
+pub data Account {
+  name: Text,
+  kind: Kind,
+  level: Int = 0,
+  children: List<Size> = [],  // positions in the chart, in the file's order
+}
+
+// The accounts are listed level by level, so the bottom line is first and a parent always comes
+// before its children.
+pub type Chart { pub readonly accounts: List<Account>, positions: Map<Text, Size> }
+
+pub fn Chart.find(self, id: Str) -> Size? { try @positions.get(id) }
+
+data Declared { id: Text, parent: Text?, name: Text, kind: Kind, line: Int }
+
+fn declared_in(record: Record) -> Declared {
+  id = record.required("account")
+
+  // A kind isn't inherited. A cost whose kind was forgotten would then pass for an income.
+  kind = Kind.from_name(record.required("kind").lower_ascii())
+    else fail record.problem("the kind has to be income or expense")
+
+  name = record.optional("name") else id
+  Declared { id, parent: record.optional("parent"), name, kind, line: record.line }
+}
+
+pub fn parse(text: Str) -> Chart {
+  var declared = Map<Text, Declared>()
+  input.each_record(text, ["account", "name", "parent", "kind"], record => {
+    account = declared_in(record)
+    if declared.get(account.id) is some(first) {
+      fail record.problem("the account '{account.id}' is already on line {first.line}")
+    }
+
+    declared[account.id] = account
+  })
+
+  chart = arrange(declared)
+  for id, account in declared {
+    if chart.find(id) is none {
+      fail Problem { line: account.line, message: "the parents of '{id}' go round in a circle" }
+    }
+  }
+
+  chart
+}
+
+// Lists the accounts that can be reached from the bottom line.
+fn arrange(declared: Map<Text, Declared>) -> Chart {
+  children = children_by_parent(declared)
+  root = bottom_line(declared)
+  var ids: List<Text> = [root.id]
+  var accounts: List<Account> = [Account { name: root.name, kind: root.kind }]
+  var positions = Map<Text, Size>()
+  while positions.size < ids.size {
+    at = positions.size
+    positions[ids[at]] = at
+    below = children.get(ids[at]) else continue
+    level = accounts[at].level + 1
+    for child in below {
+      if level >= max_levels {
+        fail Problem { line: child.line, message: "the tree has more than {max_levels} levels" }
+      }
+
+      accounts[at].children.push(ids.size)
+      ids.push(child.id)
+      accounts.push(Account { name: child.name, kind: child.kind, level })
+    }
+  }
+
+  Chart { accounts, positions }
+}
+
+fn children_by_parent(declared: Map<Text, Declared>) -> Map<Text, List<Declared>> {
+  var children = Map<Text, List<Declared>>()
+  for _, account in declared {
+    parent = account.parent else continue
+    if not declared.has(parent) {
+      fail Problem { line: account.line, message: "the parent '{parent}' isn't an account" }
+    }
+
+    children.get_or_insert(parent, []).push(account)
+  }
+
+  children
+}
+
+fn bottom_line(declared: Map<Text, Declared>) -> Declared {
+  match declared.values().filter(account => account.parent is none) {
+    [only] => only
+    [] => fail Problem { message: "one account, the bottom line, has to have no parent" }
+    [first, second, ..] => fail Problem {
+      line: second.line,
+      message: "'{second.id}' needs a parent, since '{first.id}' is already the bottom line",
+    }
+  }
+}
