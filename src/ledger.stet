@@ -1,0 +1,98 @@
+// Reads the exchange rates and the local amounts, and converts each division's accounts.
+import ./accounts { Chart }
+import ./input { Record }
+import ./money { Amounts, Local, Rate, RateNumber, Rates }
+
+// Amounts by the account's position in the chart. An account that was never used is left out.
+pub type Balances = Map<Size, Amounts>
+
+pub data Ledger {
+  divisions: Map<Text, Balances> = Map(),  // in the order that the file first names them
+  rates_used: Map<Text, Rates> = Map(),
+}
+
+const par = Rates { planned: 1, actual: 1 }
+
+// The reporting currency is always in the result, whether or not the file lists it.
+pub fn parse_rates(text: Str, reporting_currency: Str) -> Map<Text, Rates> {
+  var by_currency = Map<Text, Rates>()
+  input.each_record(text, ["currency", "planned", "actual"], record => {
+    currency = record.required("currency")
+    if by_currency.has(currency) { fail record.problem("'{currency}' is listed twice") }
+    rates = Rates { planned: rate_in(record, "planned"), actual: rate_in(record, "actual") }
+    if currency == reporting_currency and rates != par {
+      fail record.problem("'{currency}' is the reporting currency, so its rates have to be 1")
+    }
+
+    by_currency[currency] = rates
+  })
+
+  by_currency[reporting_currency] = par
+  by_currency
+}
+
+fn rate_in(record: Record, column: Str) -> Rate {
+  number = RateNumber.read(record.required(column)) else fail record.problem(
+    "the {column} rate has to be a number such as 1.0825, with at most 12 decimal places, "
+      + "and no more than about 9 million"
+  )
+
+  Rate.of(number) else fail record.problem("the {column} rate has to be above zero")
+}
+
+fn amount_in(record: Record, column: Str) -> Local {
+  Local.read(record.required(column)) else fail record.problem(
+    "the {column} amount has to be a number such as -1234.50, with at most 3 decimal places, "
+      + "and no more than about 9 quadrillion"
+  )
+}
+
+pub fn parse_amounts(text: Str, chart: Chart, rates_by_currency: Map<Text, Rates>) -> Ledger {
+  var ledger = Ledger {}, first_lines = Map<(Text, Size, Text), Int>()
+  input.each_record(text, ["division", "account", "currency", "budget", "actual"], record => {
+    division = record.required("division")
+    account = account_in(record, chart)
+    currency = record.required("currency")
+    rates = rates_by_currency.get(currency)
+      else fail record.problem("there's no exchange rate for '{currency}'")
+
+    // A repeat is more likely to have been pasted twice than to be meant as a sum.
+    first_line = first_lines.get_or_insert((division, account, currency), record.line)
+    if first_line != record.line {
+      fail record.problem("line {first_line} already has this division, account and currency")
+    }
+
+    kind = chart.accounts[account].kind
+    amounts = money.convert(kind, amount_in(record, "budget"), amount_in(record, "actual"), rates)
+    add_to(edit ledger.divisions.get_or_insert(division, Map()), account, amounts)
+    ledger.rates_used[currency] = rates
+  })
+
+  if ledger.divisions.is_empty() { fail input.Problem { message: "there are no amounts" } }
+  ledger
+}
+
+fn account_in(record: Record, chart: Chart) -> Size {
+  id = record.required("account")
+  account = chart.find(id) else fail record.problem("'{id}' isn't in the account tree")
+  if not chart.accounts[account].children.is_empty() {
+    fail record.problem("'{id}' is a subtotal, so its amounts come from the accounts under it")
+  }
+
+  account
+}
+
+fn add_to(edit balances: Balances, account: Size, amounts: Amounts) {
+  edit balance = balances.get_or_insert(account, Amounts {})
+  balance = balance.plus(amounts)
+}
+
+// Each account's total over all the divisions.
+pub fn Ledger.consolidated(self) -> Balances {
+  var totals: Balances = Map()
+  for _, balances in @divisions {
+    for account, amounts in balances { add_to(edit totals, account, amounts) }
+  }
+
+  totals
+}

@@ -1,0 +1,78 @@
+import ./input { Problem }
+
+const rates_header = "currency,planned,actual\n"
+
+// Sales is account 1, and costs is account 2.
+fn ledger_of(rows: Str) -> Ledger {
+  chart = accounts.parse(
+    "account,name,parent,kind\nprofit,,,income\nsales,,profit,income\ncosts,,profit,expense\n"
+  )
+
+  rates = parse_rates(rates_header + "EUR,1.10,1.20\nJPY,0.007,0.006\n", "USD")
+  parse_amounts("division,account,currency,budget,actual\n{rows}", chart, rates)
+}
+
+test "an account's currencies are converted and added up" {
+  ledger = ledger_of("West,sales,USD,5,6\nEast,costs,USD,2,1\nWest,sales,EUR,100,110\n")
+  expect ledger.divisions.keys() == ["West", "East"]
+  expect ledger.divisions["West"]
+    == Map.of_pairs([(1, Amounts { budget: 115_00, constant: 127_00, actual: 138_00 })])
+  expect ledger.rates_used.keys() == ["USD", "EUR"]
+}
+
+test "the divisions are consolidated account by account" {
+  totals = ledger_of("A,sales,USD,1,2\nB,sales,USD,10,20\nB,costs,USD,3,4\n").consolidated()
+  expect totals == Map.of_pairs([
+    (1, Amounts { budget: 11_00, constant: 22_00, actual: 22_00 }),
+    (2, Amounts { budget: -3_00, constant: -4_00, actual: -4_00 }),
+  ])
+}
+
+test "an amount that can't be placed or converted is refused" {
+  (row, start) = each(
+    (",sales,USD,1,1", "the division column is empty"),
+    ("A,rent,USD,1,1", "'rent' isn't in the account tree"),
+    ("A,profit,USD,1,1", "'profit' is a subtotal"),
+    ("A,costs,GBP,1,1", "there's no exchange rate for 'GBP'"),
+    ("A,sales,USD,2,2", "line 2 already has this division, account and currency"),
+    ("A,costs,USD,1,", "the actual column is empty"),
+    ("A,costs,USD,\"1,000\",1", "the budget amount has to be a number"),
+    ("A,costs,USD,1,0.0001", "the actual amount has to be a number"),
+    ("A,costs,USD,1,1e16", "the actual amount has to be a number"),
+  )
+
+  problem = {
+    _ = ledger_of("A,sales,USD,1,1\n{row}\n")
+    panic("it was accepted")
+  } catch e {
+    e
+  }
+
+  expect problem.line == 3 and problem.message.starts_with(start)
+}
+
+expect ledger_of("") fails Problem { line: none, message: "there are no amounts" }
+
+test "the reporting currency can be listed at par" {
+  expect parse_rates(rates_header + "USD,1,1.00\n", "USD") == parse_rates(rates_header, "USD")
+}
+
+test "a rate that can't be right is refused" {
+  (row, start) = each(
+    ("EUR,1,1", "'EUR' is listed twice"),
+    ("USD,1,1.1", "'USD' is the reporting currency"),
+    ("GBP,0,1", "the planned rate has to be above zero"),
+    ("GBP,1,-1", "the actual rate has to be above zero"),
+    ("GBP,1,n/a", "the actual rate has to be a number"),
+  )
+
+  text = "{rates_header}EUR,1.1,1.2\n{row}\n"
+  problem = {
+    _ = parse_rates(text, "USD")
+    panic("it was accepted")
+  } catch e {
+    e
+  }
+
+  expect problem.line == 3 and problem.message.starts_with(start)
+}
