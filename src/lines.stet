@@ -1,0 +1,55 @@
+// A line of an income statement, with the lines that add up to it.
+import ./money { Amounts, Cents, Kind }
+
+// A remainder stands for several lines that there was no room to show.
+pub type Role = account | subtotal | remainder
+
+// `order` settles which of two lines that moved equally is shown first. A parent's is always lower
+// than its children's.
+pub data Heading { name: Text, kind: Kind, role: Role, order: Int }
+
+pub type Line {
+  pub readonly heading: Heading,
+  pub readonly amounts: Amounts,
+  // How much of the difference the accounts in this line explain, with nothing netted off.
+  pub readonly movement: Cents,
+  pub readonly parts: List<Line> = [],
+  // The rows that it takes to show this line and everything under it.
+  pub readonly row_count: Int = 1,
+}
+  claim @parts.is_empty() or adds_up_to(@parts, @amounts)
+  claim @row_count == 1 + @parts.sum(part => part.row_count)
+
+pub spec fn adds_up_to(parts: [Line], total: Amounts) -> Bool {
+  parts.sum(part => part.amounts.budget) == total.budget
+    and parts.sum(part => part.amounts.constant) == total.constant
+    and parts.sum(part => part.amounts.actual) == total.actual
+}
+
+pub fn Line.single(take heading: Heading, amounts: Amounts) -> Line {
+  operating = amounts.constant - amounts.budget
+  currency = amounts.actual - amounts.constant
+  Line { heading, amounts, movement: operating.abs() + currency.abs() }
+}
+
+// A line that's the sum of `parts`, and shows them.
+pub fn Line.total(take heading: Heading, take parts: List<Line>) -> Line {
+  claim adds_up_to(old parts, result.amounts)
+
+  amounts = Amounts {
+    budget: parts.sum(part => part.amounts.budget),
+    constant: parts.sum(part => part.amounts.constant),
+    actual: parts.sum(part => part.amounts.actual),
+  }
+
+  movement = parts.sum(part => part.movement)
+  row_count = 1 + parts.sum(part => part.row_count)
+  Line { heading, amounts, movement, parts, row_count }
+}
+
+// The same line, on one row.
+pub fn Line.collapsed(self) -> Line {
+  claim result.amounts == @amounts and result.row_count == 1
+
+  Line { heading: @heading, amounts: @amounts, movement: @movement }
+}

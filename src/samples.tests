@@ -1,0 +1,29 @@
+// A small company for the tests to share.
+import ./accounts
+import ./ledger
+import ./statements { Statement }
+
+pub const accounts_csv = """
+  account,name,parent,kind
+  profit,Profit,,income
+  revenue,Revenue,profit,income
+  goods,Goods,revenue,income
+  services,Services,revenue,income
+  returns,Returns,revenue,expense
+  costs,Costs,profit,expense
+  wages,Wages,costs,expense
+  rent,Rent,costs,expense
+  power,Power,costs,expense
+  travel,Travel,costs,expense
+  grants,Grants,profit,income
+  """
+
+pub const rates_csv = "currency,planned,actual\nEUR,1.25,1.5\nGBP,2,1.75\n"
+
+pub const amounts_header = "division,account,currency,budget,actual\n"
+
+pub fn statements_of(rows: Str) -> List<Statement> {
+  chart = accounts.parse(accounts_csv)
+  rates = ledger.parse_rates(rates_csv, "USD")
+  statements.build(chart, ledger.parse_amounts(amounts_header + rows, chart, rates))
+}
