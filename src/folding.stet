@@ -15,8 +15,34 @@ fn rank(line: Line) -> Rank { (-line.movement, line.heading.order) }
 
 pub fn row_count(page: [Statement]) -> Int { page.sum(each => each.bottom_line.row_count) }
 
-// Shows the lines that moved most, up to the first that doesn't fit, and folds the rest.
+// `all` begins with the whole company. A row for every division comes before any detail.
 pub fn fit(all: [Statement], limit: RowLimit) -> List<Statement> {
+  claim row_count(result) <= limit
+  claim if all.size > 0 { result[0].bottom_line.amounts == all[0].bottom_line.amounts }
+
+  if all.size <= limit { fold_accounts(all, limit) } else { fold_divisions(all, limit) }
+}
+
+// Shows the divisions that moved most, and adds up the others on the last row.
+fn fold_divisions(all: [Statement], limit: RowLimit) -> List<Statement> {
+  require all.size > limit
+  claim row_count(result) == limit
+  claim result[0].bottom_line.amounts == all[0].bottom_line.amounts
+
+  var shown = all[1..].map(collapsed)
+  shown.sort_by(division => rank(division.bottom_line))
+  rest = shown.split_off(limit - 2).map(division => division.bottom_line)
+  shown.sort_by(division => division.bottom_line.heading.order)
+  others = Statement {
+    title: "{rest.size} other divisions",
+    bottom_line: Line.total(rest[0].heading, rest),
+  }
+
+  ([all[0]] + shown + [others]).map(collapsed)
+}
+
+// Shows the lines that moved most, up to the first that doesn't fit, and folds the rest.
+fn fold_accounts(all: [Statement], limit: RowLimit) -> List<Statement> {
   require all.size <= limit
   claim row_count(result) <= limit
   claim result.size == all.size

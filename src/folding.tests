@@ -1,4 +1,4 @@
-import ./samples { statements_of }
+import ./samples { Entry, statements_of }
 
 // Writes a line as `Parent(Child; Child)`.
 fn outline(line: Line) -> Text {
@@ -59,4 +59,53 @@ test "a mix of costs and income is netted like its subtotal" {
   remainder = fit(statements_of(rows), 3)[0].bottom_line.parts[1]
   expect remainder.heading.name == "2 others, net: Costs, Grants"
   expect remainder.heading.kind == :income and remainder.amounts.actual == -3_00
+}
+
+test "divisions that don't fit share the last row" {
+  all = statements_of("A,goods,USD,10,11\nB,rent,USD,5,9\nC,goods,USD,20,22\nD,goods,USD,9,1\n")
+  expect fit(all, 5).map(each => each.title) == ["All divisions", "A", "B", "C", "D"]
+
+  page = fit(all, 4)
+  expect page.map(each => each.title) == ["All divisions", "B", "D", "2 other divisions"]
+  expect page[3].bottom_line.amounts.budget == 30_00 and page[3].bottom_line.amounts.actual == 33_00
+}
+
+type SmallLimit = Int where 3 <= it <= 50
+
+// Notes how much each line under `whole` moved, by whether `shown` has a row for it. A line whose
+// siblings all have rows may have got its own for free, so the smallest of a full set isn't noted.
+fn sort_out(whole: Line, shown: Line, edit chosen: List<Cents>, edit folded: List<Cents>) {
+  var with_rows = List<Cents>()
+  for part in whole.parts {
+    if shown.parts.first_where(row => row.heading == part.heading) is some(row) {
+      with_rows.push(part.movement)
+      sort_out(part, row, edit chosen, edit folded)
+    } else {
+      folded.push(part.movement)
+    }
+  }
+
+  with_rows.sort()
+  is_full = with_rows.size > 1 and with_rows.size == whole.parts.size
+  chosen.extend(with_rows[Int(is_full)..])
+}
+
+test "the page is filled, and nothing is folded to make room for something smaller" (
+  first: Entry,
+  more: List<Entry>,
+  limit: SmallLimit,
+) {
+  all = statements_of(samples.csv_rows(samples.without_repeats([first] + more)))
+  page = fit(all, limit)
+
+  // Opening a subtotal takes two rows at most, so at most one can be left over.
+  expect min(row_count(all), limit - 1) <= row_count(page) <= limit
+  if all.size > limit { return }
+
+  var chosen = List<Cents>(), folded = List<Cents>()
+  for at, statement in all {
+    sort_out(statement.bottom_line, page[at].bottom_line, edit chosen, edit folded)
+  }
+
+  expect chosen.all(shown => folded.all(hidden => hidden <= shown))
 }
