@@ -1,0 +1,23 @@
+import ./money { Amounts }
+
+expect amount(1_234_567, :thousands) == "1,234,567"
+expect amount(-123_405, :exact) == "−1,234.05"
+expect amount(-5, :exact) == "−0.05"
+expect [change(1200, :ones), change(0, :ones), change(-7, :ones)] == ["+1,200", "0", "−7"]
+expect unit_name("USD", :ones) == "USD" and unit_name("EUR", :millions) == "EUR millions"
+
+test "a percentage has one decimal place, and a huge one isn't spelled out" {
+  (budget, actual, expected) = each(
+    (200, 225, "+12.5%"),
+    (1000, 999, "−0.1%"),
+    (100_000, 99_999, "0.0%"),
+    (1000, 10_999, "+999.9%"),
+    (1000, 11_000, ">+999%"),
+    (-1, -50, "<−999%"),
+    (0, 5, "n/m"),
+    (5, -5, "n/m"),
+  )
+
+  figures = Figures.of(Amounts { budget, constant: actual, actual }, :income, :exact)
+  expect percent(figures) == expected
+}
