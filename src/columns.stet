@@ -1,0 +1,92 @@
+// The page's columns, each as wide as what's in it.
+import ./sheet { Row, Sheet }
+import ./svg { Font }
+import ./variance { Effect, Unit }
+import ./wording
+
+pub const margin = 32.0
+pub const padding = 8.0
+
+// Room for the F or U that follows a difference.
+pub const flag_width = 13.0
+
+const max_division_width = 170.0
+const max_account_width = 300.0
+const indent_per_level = 13.0
+const max_indent = 104.0
+
+pub table Figure | heading: Str {
+  budget         | "Budget"
+  actual         | "Actual"
+  operating      | "Operating"
+  currency       | "Currency"
+  difference     | "Total"
+  percent        | "%"
+}
+
+pub fn Figure.text(self, row: Row, unit: Unit) -> Text {
+  match self {
+    :budget => wording.amount(row.rounded.budget, unit)
+    :actual => wording.amount(row.rounded.actual, unit)
+    :operating => wording.change(row.rounded.operating, unit)
+    :currency => wording.change(row.rounded.currency, unit)
+    :difference => wording.change(row.rounded.difference, unit)
+    :percent => wording.percent(row.exact)
+  }
+}
+
+// It's none for an amount, which is neither good nor bad by itself.
+pub fn Figure.effect(self, row: Row) -> Effect? {
+  match self {
+    :budget | :actual => none
+    :operating => row.rounded.effect(row.rounded.operating)
+    :currency => row.rounded.effect(row.rounded.currency)
+    :difference => row.rounded.effect(row.rounded.difference)
+    :percent => match row.exact.percent_in_tenths() {
+      some(tenths) => row.exact.effect(tenths)
+      none => :neutral
+    }
+  }
+}
+
+pub data Span { left: F64, width: F64 }
+
+pub fn Span.right(self) -> F64 { @left + @width }
+
+fn Span.next(self, width: F64) -> Span { Span { left: @right() + 2.0 * padding, width } }
+
+pub data Columns {
+  division: Span,
+  account: Span,
+  indent: F64,  // for each level of the tree
+  figures: List<(Figure, Span)>,
+  right: F64,
+}
+
+pub fn Columns.of(sheet: Sheet) -> Columns {
+  rows = sheet.rows()
+  indent = min(indent_per_level, max_indent / widest(1.0, rows.map(row => F64(row.depth))))
+  titles = widest(50.0, sheet.sections.map(section => bold_width(section.title)))
+  names = widest(50.0, rows.map(row => indent * F64(row.depth) + bold_width(row.heading.name)))
+  division = Span { left: margin + padding, width: min(titles, max_division_width) }
+  account = division.next(min(names, max_account_width))
+
+  var last = account, figures = List<(Figure, Span)>()
+  for figure in Figure.all {
+    // A figure is never cut short. The page grows instead.
+    width =
+      widest(bold_width(figure.heading), rows.map(row => bold_width(figure.text(row, sheet.unit))))
+    last = last.next(if figure == :difference { width + flag_width } else { width })
+    figures.push((figure, last))
+  }
+
+  Columns { division, account, indent, figures, right: last.right() + padding }
+}
+
+fn bold_width(words: Str) -> F64 { Font { weight: :bold }.width(words).ceil() + 1.0 }
+
+fn widest(at_least: F64, widths: [F64]) -> F64 {
+  var most = at_least
+  for width in widths { most = max(most, width) }
+  most
+}
