@@ -8,6 +8,9 @@ import ./variance { Effect }
 pub table Color | code: Literal {
   ink           | "#1f2933"
   muted         | "#66727f"
+  expense       | "#c3cbd4"
+  income        | "#8593a3"
+  grid          | "#e2e6ea"
   rule          | "#c5ccd3"
   band          | "#eef1f4"
   paper         | "#ffffff"
@@ -37,9 +40,12 @@ fn px(length: F64) -> F64 { (length * 100.0).round() / 100.0 }
 
 pub fn document(width: F64, height: F64, title: Str, content: [Html]) -> Text {
   background = rect(Area { x: 0.0, y: 0.0, width, height }, :paper)
+  patterns = [Color.favorable, Color.unfavorable, Color.muted].map(hatch_pattern)
   whole: Html = """
     <svg xmlns="http://www.w3.org/2000/svg" width="{px(width)}" height="{px(height)}" viewBox="0 0 {px(width)} {px(height)}" font-family="Helvetica, Arial, Liberation Sans, sans-serif">
     <title>{title}</title>
+    <defs>
+    {patterns}</defs>
     {background}{content}</svg>
 
     """
@@ -56,6 +62,32 @@ pub fn rect(area: Area, color: Color) -> Html {
     <rect x="{px(area.x)}" y="{px(area.y)}" width="{px(area.width)}" height="{px(area.height)}" fill="{color.code}"/>
 
     """
+}
+
+fn hatch_pattern(color: Color) -> Html {
+  """
+    <pattern id="hatch-{color}" width="4" height="4" patternUnits="userSpaceOnUse" patternTransform="rotate(45)"><path d="M0 0h4v4H0z" fill="#ffffff"/><path d="M1 0h1.7v4H1z" fill="{color.code}"/></pattern>
+
+    """
+}
+
+// `color` is one that an effect can have.
+pub fn hatched_rect(area: Area, color: Color) -> Html {
+  """
+    <rect x="{px(area.x)}" y="{px(area.y)}" width="{px(area.width)}" height="{px(area.height)}" fill="url(#hatch-{color})" stroke="{color.code}" stroke-width="0.6"/>
+
+    """
+}
+
+pub fn diamond(x: F64, y: F64) -> Html {
+  """
+    <path d="M{px(x)} {px(y - 4.5)}l4.5 4.5l-4.5 4.5l-4.5 -4.5z" fill="{Color.ink.code}" stroke="{Color.paper.code}"/>
+
+    """
+}
+
+pub fn vertical_rule(x: F64, top: F64, bottom: F64, color: Color) -> Html {
+  rect(Area { x: x - 0.5, y: top, width: 1.0, height: bottom - top }, color)
 }
 
 pub fn horizontal_rule(left: F64, right: F64, y: F64, color: Color) -> Html {
