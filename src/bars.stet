@@ -40,7 +40,7 @@ pub fn amounts(row: Figures, scale: Scale, middle: F64) -> List<Html> {
 
 // The operating part is solid and the currency part hatched, each in the color of its own effect.
 // Parts that pull the same way are stacked. Otherwise they go on either side of zero, so that
-// neither hides the other. A diamond marks the total in both cases.
+// neither hides the other, and a diamond marks the total.
 pub fn difference(row: Figures, scale: Scale, middle: F64) -> List<Html> {
   var shapes = List<Html>()
   if row.operating != 0 {
@@ -54,6 +54,9 @@ pub fn difference(row: Figures, scale: Scale, middle: F64) -> List<Html> {
     shapes.push(svg.hatched_rect(bar(scale, start, start + row.currency, middle), color))
   }
 
-  if not shapes.is_empty() { shapes.push(svg.diamond(scale.x(row.difference), middle)) }
+  if row.operating.sign() * row.currency.sign() < 0 {
+    shapes.push(svg.diamond(scale.x(row.difference), middle))
+  }
+
   shapes
 }

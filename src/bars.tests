@@ -16,7 +16,6 @@ test "a cost that rose for both reasons is one bar, in the color of bad news" {
   expect drawn(-10, -40, -50, :expense) == texts([
     svg.rect(at(100.0, 30.0), :unfavorable),
     svg.hatched_rect(at(130.0, 10.0), :unfavorable),
-    svg.diamond(140.0, 5.0),
   ])
 }
 

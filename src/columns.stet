@@ -1,4 +1,6 @@
 // The page's columns, each as wide as what's in it.
+import ./bars
+import ./scale { Scale }
 import ./sheet { Row, Sheet }
 import ./svg { Font }
 import ./variance { Effect, Unit }
@@ -14,6 +16,8 @@ const max_division_width = 170.0
 const max_account_width = 300.0
 const indent_per_level = 13.0
 const max_indent = 104.0
+const amount_bars_width = 230.0
+const difference_bars_width = 270.0
 
 pub table Figure | heading: Str {
   budget         | "Budget"
@@ -60,6 +64,9 @@ pub data Columns {
   account: Span,
   indent: F64,  // for each level of the tree
   figures: List<(Figure, Span)>,
+  // Every row of every division is drawn to these two scales.
+  amounts: Scale,
+  differences: Scale,
   right: F64,
 }
 
@@ -71,16 +78,48 @@ pub fn Columns.of(sheet: Sheet) -> Columns {
   division = Span { left: margin + padding, width: min(titles, max_division_width) }
   account = division.next(min(names, max_account_width))
 
-  var last = account, figures = List<(Figure, Span)>()
-  for figure in Figure.all {
-    // A figure is never cut short. The page grows instead.
-    width =
-      widest(bold_width(figure.heading), rows.map(row => bold_width(figure.text(row, sheet.unit))))
+  var figures = List<(Figure, Span)>()
+  amounts = add_figures(edit figures, [:budget, :actual], account, sheet).next(amount_bars_width)
+  differences = add_figures(
+    edit figures,
+    [:operating, :currency, :difference, :percent],
+    amounts,
+    sheet,
+  ).next(difference_bars_width)
+
+  Columns {
+    division,
+    account,
+    indent,
+    figures,
+    amounts: amounts.scale(rows.flat_map(row => bars.amount_extents(row.exact))),
+    differences: differences.scale(rows.flat_map(row => bars.difference_extents(row.exact))),
+    right: differences.right() + padding,
+  }
+}
+
+// Adds columns to the right of `after`, and returns the last. A figure is never cut short, so the
+// page grows instead.
+fn add_figures(
+  edit placed: List<(Figure, Span)>,
+  figures: [Figure],
+  after: Span,
+  sheet: Sheet,
+) -> Span {
+  var last = after
+  for figure in figures {
+    widths = sheet.rows().map(row => bold_width(figure.text(row, sheet.unit)))
+    width = widest(bold_width(figure.heading), widths)
     last = last.next(if figure == :difference { width + flag_width } else { width })
-    figures.push((figure, last))
+    placed.push((figure, last))
   }
 
-  Columns { division, account, indent, figures, right: last.right() + padding }
+  last
+}
+
+// The ends are left free for markers.
+fn Span.scale(self, extents: [i128]) -> Scale {
+  Scale.covering(extents, @left + padding, @width - 2.0 * padding)
 }
 
 fn bold_width(words: Str) -> F64 { Font { weight: :bold }.width(words).ceil() + 1.0 }

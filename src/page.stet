@@ -1,5 +1,7 @@
 // Draws the sheet as one SVG page.
 import markup
+import ./axis { Axis }
+import ./bars
 import ./columns { Columns, Figure, Span, flag_width, margin, padding }
 import ./sheet { Row, Section, Sheet }
 import ./svg { Area, Color, Font }
@@ -7,6 +9,7 @@ import ./variance { Effect, Unit }
 import ./wording
 
 const table_top = 100.0
+const headings_middle = table_top - 12.0
 const row_height = 20.0
 const section_gap = 10.0
 
@@ -19,9 +22,12 @@ pub fn draw(sheet: Sheet, caption: Caption) -> Text {
   var content: List<Html> = [svg.text(title, margin, 42.0, title_font)]
   content.append(column_headings(layout, wording.unit_name(caption.currency, sheet.unit)))
 
+  axes = [Axis.of(layout.amounts, sheet.unit), Axis.of(layout.differences, sheet.unit)]
+  for each in axes { content.append(each.labels(headings_middle)) }
+
   var top = table_top
   for section in sheet.sections {
-    content.append(draw_section(section, top, layout, sheet.unit))
+    content.append(draw_section(section, top, layout, axes, sheet.unit))
     top += row_height * F64(section.rows.size) + section_gap
   }
 
@@ -30,7 +36,7 @@ pub fn draw(sheet: Sheet, caption: Caption) -> Text {
 
 fn column_headings(layout: Columns, unit_name: Str) -> List<Html> {
   font = Font { weight: :bold, color: :muted }
-  y = table_top - 12.0
+  y = headings_middle
   room = layout.account.right() - layout.division.left
   var shapes: List<Html> = [svg.text(font.shorten(unit_name, room), layout.division.left, y, font)]
   for (figure, span) in layout.figures {
@@ -44,18 +50,19 @@ fn digits_end(figure: Figure, span: Span) -> F64 {
   if figure == :difference { span.right() - flag_width } else { span.right() }
 }
 
-fn draw_section(section: Section, top: F64, layout: Columns, unit: Unit) -> List<Html> {
-  var shapes = List<Html>()
-  left = layout.account.left - padding
+fn draw_section(
+  section: Section,
+  top: F64,
+  layout: Columns,
+  axes: [Axis],
+  unit: Unit,
+) -> List<Html> {
+  last_row = row_area(layout, top, section.rows.size - 1)
+  var shapes: List<Html> = [svg.rect(last_row, :band)]
+  for each in axes { shapes.append(each.grid(top, last_row.bottom())) }
   for at, row in section.rows {
-    area = Area {
-      x: left,
-      y: top + row_height * F64(at),
-      width: layout.right - left,
-      height: row_height,
-    }
-
-    shapes.push(svg.group(tooltip(section, row), draw_row(row, area, layout, unit)))
+    drawn = draw_row(row, row_area(layout, top, at), layout, unit)
+    shapes.push(svg.group(tooltip(section, row), drawn))
   }
 
   font = Font { weight: :bold }
@@ -63,6 +70,16 @@ fn draw_section(section: Section, top: F64, layout: Columns, unit: Unit) -> List
   shapes.push(svg.text(title, layout.division.left, top + row_height / 2.0, font))
   shapes.push(svg.horizontal_rule(margin, layout.right, top, :ink))
   shapes
+}
+
+fn row_area(layout: Columns, section_top: F64, position: Int) -> Area {
+  x = layout.account.left - padding
+  Area {
+    x,
+    y: section_top + row_height * F64(position),
+    width: layout.right - x,
+    height: row_height,
+  }
 }
 
 // The full names and the exact figures.
@@ -78,7 +95,6 @@ fn tooltip(section: Section, row: Row) -> Text {
 fn draw_row(row: Row, area: Area, layout: Columns, unit: Unit) -> List<Html> {
   var shapes = List<Html>()
   name_left = layout.account.left + layout.indent * F64(row.depth)
-  if row.depth == 0 { shapes.push(svg.rect(area, :band)) }
   if row.is_open {
     shapes.push(svg.horizontal_rule(name_left, area.right(), area.y, :rule))
   }
@@ -103,6 +119,8 @@ fn draw_row(row: Row, area: Area, layout: Columns, unit: Unit) -> List<Html> {
     }
   }
 
+  shapes.append(bars.amounts(row.exact, layout.amounts, area.middle()))
+  shapes.append(bars.difference(row.exact, layout.differences, area.middle()))
   shapes
 }
 

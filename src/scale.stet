@@ -18,8 +18,11 @@ pub fn Scale.length(self, amount: Cents) -> F64 { @width * F64(amount) / F64(@hi
 
 pub fn Scale.x(self, amount: Cents) -> F64 { @left + @length(amount - @low) }
 
-// Round amounts to label, at least `spacing` apart. The step is 1, 2 or 5 times a power of ten
-// times `unit`.
+// The end that's furthest from zero.
+pub fn Scale.largest(self) -> Cents { max(-@low, @high) }
+
+// Round amounts to label, `spacing` apart if they can be. The step is 1, 2 or 5 times a power of
+// ten times `unit`.
 pub fn Scale.ticks(self, unit: Cents, spacing: F64) -> List<Cents> {
   require unit > 0
 
@@ -33,11 +36,13 @@ pub fn Scale.ticks(self, unit: Cents, spacing: F64) -> List<Cents> {
   ticks
 }
 
+// A step that would leave zero as the only tick is too long, even if the last one was a bit tight.
 fn Scale.step(self, unit: Cents, spacing: F64) -> Cents {
-  var power = unit
+  var step = unit, power = unit
   loop {
-    for multiple in [1, 2, 5] {
-      if @length(multiple * power) >= spacing { return multiple * power }
+    for multiple in [2, 5, 10] {
+      if @length(step) >= spacing or multiple * power > @largest() { return step }
+      step = multiple * power
     }
 
     power *= 10

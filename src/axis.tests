@@ -1,0 +1,29 @@
+fn labels_of(amounts: [Cents], unit: Unit) -> List<Text> {
+  axis = Axis.of(Scale.covering(amounts, 0.0, 200.0), unit)
+  axis.ticks.map(tick => axis.label(tick))
+}
+
+test "labels are in the page's unit, and thin out as they get longer" {
+  expect labels_of([-120_000_00, 260_000_00], :thousands) == ["−100", "0", "100", "200"]
+  expect labels_of([-120_000_00, 260_000_00], :ones) == ["0", "200,000"]
+  expect labels_of([1_20], :exact) == ["0", "0.50", "1.00"]
+  expect labels_of([12_000_00], :exact) == ["0", "5,000", "10,000"]
+}
+
+test "long labels are abbreviated" {
+  expect labels_of([2_000_000_000_00], :exact) == ["0", "1B", "2B"]
+  expect labels_of([-12_000_000_00], :ones) == ["−10M", "−5M", "0"]
+  expect labels_of([2_000_000_000_000_000_00], :ones) == ["0", "1e15", "2e15"]
+}
+
+test "an axis that reaches one unit has a short label to read it by" (
+  low: i32,
+  high: i32,
+  factor: u32,
+  unit: Unit,
+) {
+  amounts = [i128(low) * factor, i128(high) * factor]
+  labels = labels_of(amounts, unit)
+  expect labels.has("0") and labels.all(label => label_font.width(label) < 48.0)
+  if amounts.any(amount => amount.abs() >= unit.in_cents) { expect labels.size >= 2 }
+}
