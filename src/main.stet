@@ -52,6 +52,7 @@ fn draw(options: Options) -> Text {
   page.draw(Sheet.of(fitted, options.unit), Caption {
     title: options.title,
     currency: options.currency,
+    rates: books.rates_used,
   })
 }
 

@@ -3,23 +3,24 @@ import markup
 import ./axis { Axis }
 import ./bars
 import ./columns { Columns, Figure, Span, flag_width, margin, padding }
+import ./key
+import ./money { Rates }
 import ./sheet { Row, Section, Sheet }
 import ./svg { Area, Color, Font }
 import ./variance { Effect, Unit }
 import ./wording
 
-const table_top = 100.0
+const table_top = 160.0
 const headings_middle = table_top - 12.0
 const row_height = 20.0
 const section_gap = 10.0
 
-pub data Caption { title: Text, currency: Text }
+pub data Caption { title: Text, currency: Text, rates: Map<Text, Rates> }
 
 pub fn draw(sheet: Sheet, caption: Caption) -> Text {
   layout = Columns.of(sheet)
-  title_font = Font { size: 22.0, weight: :bold }
-  title = title_font.shorten(caption.title, layout.right - margin)
-  var content: List<Html> = [svg.text(title, margin, 42.0, title_font)]
+  width = layout.right - margin
+  var content = masthead(caption.title, key.summary(sheet, caption.currency), width)
   content.append(column_headings(layout, wording.unit_name(caption.currency, sheet.unit)))
 
   axes = [Axis.of(layout.amounts, sheet.unit), Axis.of(layout.differences, sheet.unit)]
@@ -31,16 +32,35 @@ pub fn draw(sheet: Sheet, caption: Caption) -> Text {
     top += row_height * F64(section.rows.size) + section_gap
   }
 
-  svg.document(layout.right + margin, top + margin, caption.title, content)
+  foot = Area { x: margin, y: top + section_gap, width, height: key.footnotes_height }
+  content.append(key.footnotes(caption.rates, caption.currency, foot))
+  svg.document(layout.right + margin, foot.bottom() + margin, caption.title, content)
+}
+
+fn masthead(title: Str, summary: Str, width: F64) -> List<Html> {
+  large = Font { size: 22.0, weight: :bold }
+  medium = Font { size: 14.0 }
+  var shapes = key.legend(margin, 100.0)
+  shapes.push(svg.text(large.shorten(title, width), margin, 42.0, large))
+  shapes.push(svg.text(medium.shorten(summary, width), margin, 70.0, medium))
+  shapes
 }
 
 fn column_headings(layout: Columns, unit_name: Str) -> List<Html> {
   font = Font { weight: :bold, color: :muted }
+  over_columns = Font { weight: :bold }
   y = headings_middle
   room = layout.account.right() - layout.division.left
   var shapes: List<Html> = [svg.text(font.shorten(unit_name, room), layout.division.left, y, font)]
   for (figure, span) in layout.figures {
     shapes.push(svg.text(figure.heading, digits_end(figure, span), y, font, :end))
+    if figure == :budget {
+      shapes.push(svg.text("Amounts", span.left, y - 18.0, over_columns))
+    }
+
+    if figure == :operating {
+      shapes.push(svg.text("Difference from budget", span.left, y - 18.0, over_columns))
+    }
   }
 
   shapes

@@ -1,0 +1,86 @@
+// The words around the table: what it comes to, and how to read it.
+import markup
+import ./money { Rates }
+import ./sheet { Sheet }
+import ./svg { Area, Color, Font }
+import ./wording
+
+// The whole company's result, in a sentence.
+pub fn summary(sheet: Sheet, currency: Str) -> Text {
+  bottom_line = sheet.sections[0].rows.last() else panic("a section ends with its bottom line")
+  row = bottom_line.rounded
+  unit = sheet.unit
+  standing = if row.difference == 0 {
+    "on budget"
+  } else {
+    "{wording.amount(row.difference.abs(), unit)} {if row.difference > 0 { "above" } else { "below" }} budget"
+  }
+
+  "{bottom_line.heading.name} is {standing}: {wording.change(row.operating, unit)} from operations "
+    + "and {wording.change(row.currency, unit)} from currency, in {wording.unit_name(currency, unit)}."
+}
+
+type Swatch = solid(Color) | hatched | budget_marker | diamond
+
+const legend_entries: List<(Swatch, Text)> = [
+  (:solid(:income), "Actual income"),
+  (:solid(:expense), "Actual cost"),
+  (:budget_marker, "Budget"),
+  (:solid(:favorable), "Raises profit (F)"),
+  (:solid(:unfavorable), "Lowers profit (U)"),
+  (:solid(:muted), "Operating part"),
+  (:hatched, "Currency part"),
+  (:diamond, "Total, where the parts pull apart"),
+]
+
+const small_print = Font { size: 11.0, color: :muted }
+
+pub fn legend(left: F64, middle: F64) -> List<Html> {
+  var shapes = List<Html>(), x = left
+  for (swatch, label) in legend_entries {
+    area = Area { x, y: middle - 5.0, width: 16.0, height: 10.0 }
+    shapes.push(match swatch {
+      :solid(color) => svg.rect(area, color)
+      :hatched => svg.hatched_rect(area, :muted)
+      :budget_marker =>
+        svg.rect(Area { x: x + 12.0, y: middle - 8.0, width: 2.0, height: 16.0 }, :ink)
+      :diamond => svg.diamond(x + 11.0, middle)
+    })
+
+    shapes.push(svg.text(label, x + 21.0, middle, small_print))
+    x += small_print.width(label) + 36.0
+  }
+
+  shapes
+}
+
+// Rates that didn't move are left out, since they explain nothing.
+fn rates_note(rates_used: Map<Text, Rates>, currency: Str) -> Text {
+  moves = rates_used.filter_map((code, rates) => {
+    if rates.planned == rates.actual { return none }
+    "{code} {rates.planned.text().without_trailing_zeros()} → {rates.actual.text().without_trailing_zeros()}"
+  })
+
+  if moves.is_empty() { return "Every exchange rate was as planned." }
+  "Planned → actual rates, in {currency}: {moves.join("; ")}."
+}
+
+pub const footnotes_height = 48.0
+
+pub fn footnotes(rates_used: Map<Text, Rates>, currency: Str, area: Area) -> List<Html> {
+  notes: List<Text> = [
+    "Differences are actual minus budget, with the operating part at the planned rate. "
+      + "Amounts have one scale for all divisions, and differences have another.",
+    "{wording.not_meaningful}: the budget is zero or has the opposite sign. "
+      + "Percentages come from unrounded amounts. Each row adds up exactly, but a rounded column may not.",
+    rates_note(rates_used, currency),
+  ]
+
+  var shapes = List<Html>()
+  for at, note in notes {
+    middle = area.y + (F64(at) + 0.5) * area.height / F64(notes.size)
+    shapes.push(svg.text(small_print.shorten(note, area.width), area.x, middle, small_print))
+  }
+
+  shapes
+}

@@ -1,0 +1,30 @@
+import ./samples { statements_of }
+
+test "the summary is about the whole company" {
+  (rows, expected) = each(
+    (
+      "A,goods,EUR,1000,800\nB,rent,USD,10,20\n",
+      "Profit is 60 below budget: −260 from operations and +200 from currency, in USD.",
+    ),
+    (
+      "A,rent,USD,9,4\n",
+      "Profit is 5 above budget: +5 from operations and 0 from currency, in USD.",
+    ),
+    (
+      "A,goods,EUR,120,100\n",
+      "Profit is on budget: −25 from operations and +25 from currency, in USD.",
+    ),
+  )
+
+  expect summary(Sheet.of(statements_of(rows), none), "USD") == expected
+}
+
+test "the rates that moved are listed" {
+  var rates = Map<Text, Rates>()
+  rates["USD"] = Rates { planned: 1, actual: 1 }
+  expect rates_note(rates, "USD") == "Every exchange rate was as planned."
+  rates["JPY"] = Rates { planned: 0.0069, actual: 0.0062 }
+  rates["XAU"] = Rates { planned: 2000, actual: 2100.5 }
+  expect rates_note(rates, "USD")
+    == "Planned → actual rates, in USD: JPY 0.0069 → 0.0062; XAU 2000 → 2100.5."
+}
