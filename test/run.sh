@@ -3,5 +3,19 @@
 set -eu
 example=$(dirname "$0")/../example
 
-"$PROGRAM" "$example/accounts.csv" "$example/amounts.csv" "$example/rates.csv" -c USD -o page.svg
-grep -q '>Net profit<' page.svg
+draw() {
+  "$PROGRAM" "$example/accounts.csv" "$example/amounts.csv" "$example/rates.csv" -c USD "$@"
+}
+
+draw -o page.svg
+draw | cmp - page.svg
+grep -q 'Net profit is 349 below budget: −305 from operations and −44 from currency' page.svg
+test "$(grep -c '^<g>' page.svg)" -le 60
+
+# With room for everything, nothing is folded.
+draw --rows 200 -o full.svg
+test "$(grep -c ' others' full.svg)" -eq 0
+
+# The file is well-formed XML, whatever is in a name.
+draw --title "$(printf 'R&D <b> "]]>\001')" -o odd.svg
+python3 -c 'import sys, xml.dom.minidom; xml.dom.minidom.parse(sys.argv[1])' odd.svg

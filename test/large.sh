@@ -1,0 +1,40 @@
+#!/bin/sh
+# Runs large and extreme inputs through the built program, $PROGRAM.
+set -eu
+
+draw() { "$PROGRAM" accounts.csv amounts.csv rates.csv -c USD -o page.svg "$@"; }
+rows() { grep -c '^<g>' page.svg; }
+
+# 200 divisions that each use 2,500 accounts. Every entry is 2 euros over a budget of 100.
+printf 'currency,planned,actual\nEUR,1,1.5\n' > rates.csv
+awk 'BEGIN {
+  print "account,name,parent,kind\nnet,Profit,,income"
+  for (g = 0; g < 50; g++) print "g" g ",,net,income"
+  for (a = 0; a < 2500; a++) print "a" a ",,g" a % 50 ",income"
+}' > accounts.csv
+awk 'BEGIN {
+  print "division,account,currency,budget,actual"
+  for (d = 0; d < 200; d++) for (a = 0; a < 2500; a++) print "d" d ",a" a ",EUR,100,102"
+}' > amounts.csv
+draw
+test "$(rows)" -eq 60
+grep -q '>142 other divisions<' page.svg
+grep -q '+1,000 from operations and +25,500 from currency, in USD thousands' page.svg
+draw --rows 1000
+test "$(rows)" -ge 999
+test "$(rows)" -le 1000
+
+# The deepest tree, fully open, with the largest amounts at the largest rate.
+printf 'currency,planned,actual\nXXX,0.000000000001,9223372.036854775807\n' > rates.csv
+awk 'BEGIN {
+  print "account,name,parent,kind\n0,,,income"
+  for (level = 1; level < 1000; level++) print level ",," level - 1 ",expense"
+}' > accounts.csv
+cat > amounts.csv <<END
+division,account,currency,budget,actual
+A,999,XXX,9223372036854775.807,-9223372036854775.808
+B,999,XXX,-9223372036854775.808,-9223372036854775.808
+END
+draw --rows 9223372036854775807 --unit exact
+test "$(rows)" -eq 3000
+grep -q '>170,141,183,460,469,231,713,240.56<' page.svg
