@@ -19,3 +19,25 @@
 5. Every amount is counted once. Each subtotal is the sum of its rows, however much is folded.
 6. The statement fits the page, and no account is folded away to make room for a smaller one.
 7. The same amount has the same length in every division.
+
+## Other rules that a user would notice
+- Each entry is rounded to a hundredth of the reporting currency, with halves away from zero.
+- A printed difference is the gap between rounded amounts, so it can be up to one unit from the exact
+  one, and a rounded column may not add up. With `--unit exact`, columns add up too.
+- Bars and percentages use unrounded amounts. So a budget that only prints as 0 has a percentage.
+- A percentage is of the budget's size, so it has the difference's sign. From 1,000% it reads `>+999%`.
+- A difference points the way of its number: overspending is positive, goes right, and is red.
+- Each part of a difference has its own color. If they pull apart, a diamond marks the total.
+- The automatic unit is the finest that keeps amounts to seven digits, from ones up to millions.
+- Every division gets a row before any account does. If they don't all fit, those that explain least
+  share the last row. With one division, there's no separate statement for the company.
+- Between accounts that explain the same amount, the one that's higher in the tree is opened first.
+- Folded siblings share a row after the others. A mix of income and costs is marked "net", and takes
+  its subtotal's kind. A single account that's left over keeps its own row.
+- An account that a division has no entry for is left out of that division's statement.
+- The page is as tall as its rows and as wide as its figures. Long names and notes are cut short.
+- Accounts, divisions and currencies are matched exactly, apart from spaces around them.
+- A blank amount is refused, as is a second entry for the same division, account and currency.
+- Amounts can have 3 decimal places and reach about 9 quadrillion. Rates can have 12 and reach about
+  9 million. The tree can have 1,000 levels. Anything beyond these is refused, and never rounded.
+- `--out` can't be one of the inputs.
