@@ -44,7 +44,8 @@ Proved, about the figures that are handed to the drawing code:
 - Operating plus currency is the total difference, and that's actual minus budget, in every unit.
 - An amount is converted to the nearest cent, and a budget or an actual is rounded to the nearest unit.
 - A difference is favorable only if it raises profit, and unfavorable only if it lowers it. It's
-  neutral only if it's less than one printed unit. A cost that rose is never favorable.
+  neutral only if it's less than one printed unit. A cost that rose in the reporting currency
+  never has a favorable total, and one that rose locally never has a favorable operating part.
 - An entry that met its local budget has no operating difference, and one whose rate was as planned
   has no currency difference.
 - A percentage is withheld exactly when the budget is zero or has the opposite sign to the actual.
