@@ -1,3 +1,5 @@
+import ./companies { Company, Recipe }
+import ./model
 import ./money { Amounts }
 import ./samples { statements_of }
 
@@ -21,4 +23,27 @@ test "differences that cancel out still count as movement" {
   )[0].bottom_line
   expect line.amounts.actual == line.amounts.budget
   expect line.movement == 25_00 + 25_00 + 1_00 + 1_00
+}
+
+fn expect_same(company: Company, line: Line, expected: model.Line) {
+  expect line.heading.name == expected.name and line.heading.kind == expected.kind
+  expect line.heading.role == if expected.parts.is_empty() { :account } else { :subtotal }
+
+  profit = model.profit_of(company, expected.entries)
+  expect line.amounts
+    == Amounts { budget: profit.budget, constant: profit.constant, actual: profit.actual }
+  expect line.movement == model.explained_by(company, expected.entries)
+
+  expect line.parts.size == expected.parts.size
+  for at, part in line.parts { expect_same(company, part, expected.parts[at]) }
+}
+
+test "every line of every statement is the sum of its own entries" (recipe: Recipe) {
+  company = Company.of(recipe)
+  built = company.statements()
+  expected = model.statements_of(company)
+  expect built.map(each => each.title) == expected.map(each => each.title)
+  for at, statement in built {
+    expect_same(company, statement.bottom_line, expected[at].bottom_line)
+  }
 }
