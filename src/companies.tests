@@ -25,6 +25,18 @@ pub type Sizes = tiny | mixed
 // page, so the entries come from the seed.
 pub data Recipe { tree: Tree, sizes: Sizes, seed: u32 }
 
+// Half of these are so small that divisions may have to share a row.
+pub type Limit = tight(Tight) | roomy(Roomy)
+type Tight = Int where 3 <= it <= 7
+type Roomy = Int where 8 <= it <= 80
+
+pub fn Limit.rows(self) -> Int {
+  match self {
+    :tight(rows) => rows
+    :roomy(rows) => rows
+  }
+}
+
 pub fn Company.of(recipe: Recipe) -> Company {
   var rng = random.new(recipe.seed)
   tree = match recipe.tree {

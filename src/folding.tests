@@ -1,4 +1,6 @@
-import ./samples { Entry, statements_of }
+import ./companies { Company, Limit, Recipe }
+import ./model
+import ./samples { statements_of }
 
 // Writes a line as `Parent(Child; Child)`.
 fn outline(line: Line) -> Text {
@@ -70,42 +72,70 @@ test "divisions that don't fit share the last row" {
   expect page[3].bottom_line.amounts.budget == 30_00 and page[3].bottom_line.amounts.actual == 33_00
 }
 
-type SmallLimit = Int where 3 <= it <= 50
+fn expect_same(company: Company, line: Line, expected: model.Line) {
+  expect line.heading.name == expected.name and line.heading.kind == expected.kind
+  profit = model.profit_of(company, expected.entries)
+  expect (line.amounts.budget, line.amounts.constant, line.amounts.actual)
+    == (profit.budget, profit.constant, profit.actual)
 
-// Notes how much each line under `whole` moved, by whether `shown` has a row for it. A line whose
-// siblings all have rows may have got its own for free, so the smallest of a full set isn't noted.
-fn sort_out(whole: Line, shown: Line, edit chosen: List<Cents>, edit folded: List<Cents>) {
+  expect line.parts.size == expected.parts.size
+  for at, part in line.parts { expect_same(company, part, expected.parts[at]) }
+}
+
+test "a page is folded as the model folds it, a line at a time" (recipe: Recipe, limit: Limit) {
+  company = Company.of(recipe)
+  page = fit(company.statements(), limit.rows())
+  expected = model.page_of(company, limit.rows())
+  expect page.map(each => each.title) == expected.map(each => each.title)
+  for at, statement in page {
+    expect_same(company, statement.bottom_line, expected[at].bottom_line)
+  }
+}
+
+// How much the entries explain, for the lines that have a row and for those that don't.
+data Sizes { chosen: List<Cents> = [], folded: List<Cents> = [] }
+
+// A line whose siblings all have rows may have got its own for free, so the smallest of a full set
+// isn't noted.
+fn Sizes.note(edit self, company: Company, whole: model.Line, shown: Line) {
   var with_rows = List<Cents>()
   for part in whole.parts {
-    if shown.parts.first_where(row => row.heading == part.heading) is some(row) {
-      with_rows.push(part.movement)
-      sort_out(part, row, edit chosen, edit folded)
+    explained = model.explained_by(company, part.entries)
+    if shown.parts.first_where(row => row.heading.name == part.name) is some(row) {
+      with_rows.push(explained)
+      @note(company, part, row)
     } else {
-      folded.push(part.movement)
+      @folded.push(explained)
     }
   }
 
   with_rows.sort()
   is_full = with_rows.size > 1 and with_rows.size == whole.parts.size
-  chosen.extend(with_rows[Int(is_full)..])
+  @chosen.extend(with_rows[Int(is_full)..])
 }
 
+// This doesn't use the model's folding, which could share a mistake in the rule.
 test "the page is filled, and nothing is folded to make room for something smaller" (
-  first: Entry,
-  more: List<Entry>,
-  limit: SmallLimit,
+  recipe: Recipe,
+  limit: Limit,
 ) {
-  all = statements_of(samples.csv_rows(samples.without_repeats([first] + more)))
-  page = fit(all, limit)
+  company = Company.of(recipe)
+  all = company.statements()
+  page = fit(all, limit.rows())
 
   // Opening a subtotal takes two rows at most, so at most one can be left over.
-  expect min(row_count(all), limit - 1) <= row_count(page) <= limit
-  if all.size > limit { return }
+  expect min(row_count(all), limit.rows() - 1) <= row_count(page) <= limit.rows()
 
-  var chosen = List<Cents>(), folded = List<Cents>()
-  for at, statement in all {
-    sort_out(statement.bottom_line, page[at].bottom_line, edit chosen, edit folded)
+  var sizes = Sizes {}
+  for whole in model.statements_of(company) {
+    shown = page.first_where(each => each.title == whole.title)
+    if all.size <= limit.rows() {
+      sizes.note(company, whole.bottom_line, (shown else panic("it has a row")).bottom_line)
+    } else if whole.title != "All divisions" {
+      edit noted = if shown is none { sizes.folded } else { sizes.chosen }
+      noted.push(model.explained_by(company, whole.bottom_line.entries))
+    }
   }
 
-  expect chosen.all(shown => folded.all(hidden => hidden <= shown))
+  expect sizes.chosen.all(shown => sizes.folded.all(hidden => hidden <= shown))
 }

@@ -71,3 +71,76 @@ pub fn statements_of(company: Company) -> List<Statement> {
   whole = Statement { title: "All divisions", bottom_line: line_for(company, 0, company.entries) }
   [whole] + divisions
 }
+
+// ## Folding
+
+// A line that can be asked for: its statement's position, and its path.
+type Choice = (Int, List<Int>)
+
+fn lines_below(line: Line) -> List<Line> { line.parts.flat_map(part => [part] + lines_below(part)) }
+
+// Those that explain most come first, and then those that are higher in the tree.
+fn choices_in_order(company: Company, all: [Statement]) -> List<Choice> {
+  var ranked = List<(i128, Int, List<Int>, Int)>()
+  for position, statement in all {
+    for line in lines_below(statement.bottom_line) {
+      ranked.push((-explained_by(company, line.entries), line.path.size, line.path, position))
+    }
+  }
+
+  ranked.sorted().map(((_, _, path, position)) => (position, path))
+}
+
+fn folded(line: Line, position: Int, chosen: Set<Choice>) -> Line {
+  rest = line.parts.filter(part => not chosen.has((position, part.path)))
+  if rest.size == line.parts.size { return Line { ..line, parts: [] } }
+  if rest.size < 2 {
+    return Line { ..line, parts: line.parts.map(part => folded(part, position, chosen)) }
+  }
+
+  is_mixed = rest.any(part => part.kind == :income) and rest.any(part => part.kind == :expense)
+  label = if is_mixed { "others, net" } else { "others" }
+  others = Line {
+    name: "{rest.size} {label}: {rest.map(part => part.name).join(", ")}",
+    kind: if is_mixed { line.kind } else { rest[0].kind },
+    path: line.path + [-1],
+    entries: rest.flat_map(part => part.entries),
+  }
+
+  shown = line.parts.filter(part => chosen.has((position, part.path)))
+  Line { ..line, parts: shown.map(part => folded(part, position, chosen)) + [others] }
+}
+
+fn all_folded(all: [Statement], chosen: Set<Choice>) -> List<Statement> {
+  List.filled_by(all.size, at => {
+    Statement { title: all[at].title, bottom_line: folded(all[at].bottom_line, at, chosen) }
+  })
+}
+
+fn with_other_divisions(company: Company, all: [Statement], limit: Int) -> List<Statement> {
+  by_size = all[1..].sorted_by(each => -explained_by(company, each.bottom_line.entries))
+  rest = by_size[limit - 2..]
+  entries = rest.flat_map(each => each.bottom_line.entries)
+  others = Statement {
+    title: "{rest.size} other divisions",
+    bottom_line: Line { ..all[0].bottom_line, entries },
+  }
+
+  all_folded(all.filter(each => rest.all(left => left.title != each.title)) + [others], Set())
+}
+
+// The statements as they fit on a page. Lines are opened one at a time, until one doesn't fit.
+pub fn page_of(company: Company, limit: Int) -> List<Statement> {
+  all = statements_of(company)
+  if all.size > limit { return with_other_divisions(company, all, limit) }
+
+  var chosen = Set<Choice>(), page = all_folded(all, Set())
+  for choice in choices_in_order(company, all) {
+    chosen.add(choice)
+    fuller = all_folded(all, chosen)
+    if fuller.sum(each => 1 + lines_below(each.bottom_line).size) > limit { break }
+    page = fuller
+  }
+
+  page
+}
