@@ -144,3 +144,42 @@ pub fn page_of(company: Company, limit: Int) -> List<Statement> {
 
   page
 }
+
+// ## Rows
+
+// The entries at or below the account that has this name.
+pub fn entries_under(company: Company, name: Str) -> List<Entry> {
+  account = company.accounts.find_where(each => each.name == name) else panic("no such account")
+  company.entries.filter(entry => path_to(company, entry.account).has(account))
+}
+
+pub data Row { division: Text, name: Text, kind: Kind, depth: Int, profit: Profit }
+
+// A change in profit, as this row writes it.
+pub fn Row.signed(self, gain: i128) -> i128 {
+  if @kind == :income { gain } else { -gain }
+}
+
+fn rows_for(company: Company, division: Str, line: Line) -> List<Row> {
+  profit = profit_of(company, line.entries)
+  own = Row { division, name: line.name, kind: line.kind, depth: line.path.size - 1, profit }
+  line.parts.flat_map(part => rows_for(company, division, part)) + [own]
+}
+
+// The page's rows, from top to bottom.
+pub fn rows_of(company: Company, limit: Int) -> List<Row> {
+  page_of(company, limit).flat_map(each => rows_for(company, each.title, each.bottom_line))
+}
+
+pub fn Profit.in_steps_of(self, cents: Int) -> Profit {
+  Profit {
+    budget: rounded(@budget, cents),
+    constant: rounded(@constant, cents),
+    actual: rounded(@actual, cents),
+  }
+}
+
+pub fn Profit.operating(self) -> i128 { @constant - @budget }
+pub fn Profit.currency(self) -> i128 { @actual - @constant }
+pub fn Profit.total(self) -> i128 { @actual - @budget }
+pub fn Profit.differences(self) -> List<i128> { [@operating(), @currency(), @total()] }

@@ -27,24 +27,3 @@ pub fn statements_of(rows: Str) -> List<Statement> {
   rates = ledger.parse_rates(rates_csv, "USD")
   statements.build(chart, ledger.parse_amounts(amounts_header + rows, chart, rates))
 }
-
-pub type Division = north | south | east | west
-pub type Leaf = goods | services | returns | wages | rent | power | travel | grants
-pub type Currency = usd | eur | gbp
-
-// A row of the amounts file, for generated tests.
-pub data Entry { division: Division, account: Leaf, currency: Currency, budget: i16, actual: i16 }
-
-pub fn without_repeats(entries: [Entry]) -> List<Entry> {
-  Map.of(entries, entry => ((entry.division, entry.account, entry.currency), entry)).values()
-}
-
-pub fn csv_rows(entries: [Entry]) -> Text {
-  var rows = ""
-  for entry in entries {
-    currency = entry.currency.name.upper_ascii()
-    rows.add("{entry.division},{entry.account},{currency},{entry.budget},{entry.actual}\n")
-  }
-
-  rows
-}
