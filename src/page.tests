@@ -151,6 +151,40 @@ test "every entry is in one innermost row of its division, and in one of the com
   }
 }
 
+test "a tooltip has the exact figures, whatever the unit" (
+  recipe: Recipe,
+  limit: Limit,
+  unit: Unit,
+) {
+  (page, expected) = drawn(recipe, limit, unit)
+  for at, row in page.rows {
+    [budget, actual, operating, currency, total] =
+      figures_for(expected[at], :exact) else panic("five")
+    expect row.tooltip.cut_text(": budget ").1
+      == "{budget}, actual {actual}, operating {operating}, currency {currency}, total {total}"
+  }
+}
+
+test "the summary is about all of the entries" (recipe: Recipe, limit: Limit, unit: Unit) {
+  company = Company.of(recipe)
+  bottom_line = company.accounts[0]
+  sign = if bottom_line.kind == :income { 1 } else { -1 }
+  profit = model.profit_of(company, company.entries).in_steps_of(cents_in(unit))
+  standing = match Int(sign * profit.total().sign()) {
+    0 => "on"
+    1 => "{written(profit.total().abs(), unit)} above"
+    else => "{written(profit.total().abs(), unit)} below"
+  }
+
+  unit_name = if cents_in(unit) <= 100 { "USD" } else { "USD {unit.name}" }
+  page = page_of(company, limit, unit)
+  expect page.summary()
+    == "{bottom_line.name} is {standing} budget: "
+      + "{written(sign * profit.operating(), unit, "+")} from operations and "
+      + "{written(sign * profit.currency(), unit, "+")} from currency, in {unit_name}."
+  expect page.texts().any(heading => heading.words() == unit_name)
+}
+
 // ## Bars
 
 // Whether one straight line goes through all of these pairs of an amount and a position.
@@ -166,13 +200,30 @@ fn ends(bar: Element, from: i128, to: i128) -> List<(i128, F64)> {
   [(min(from, to), bar.number("x")), (max(from, to), bar.number("x") + bar.number("width"))]
 }
 
-test "all the divisions' bars are on one scale, and colored by profit" (
+// What an axis label comes to in cents. It's in the page's unit, and "exact" is in whole ones.
+fn cents_at(label: Element, unit: Unit) -> i128 {
+  var words = label.words().replace("−", "-").replace(",", "")
+  for (suffix, power) in [("M", "e6"), ("B", "e9"), ("T", "e12")] {
+    words = words.replace(suffix, power)
+  }
+
+  (digits, zeros) = words.cut('e')
+  hundredths = if digits.has('.') { digits.replace(".", "") } else { "{digits}00" }
+  cents = i128(hundredths.to_int() else panic("a number")) * max(cents_in(unit), 100) / 100
+  cents * 10.pow((zeros else "0").to_int() else panic("a power"))
+}
+
+test "all the divisions' bars and both axes are to scale, and colored by profit" (
   recipe: Recipe,
   limit: Limit,
   unit: Unit,
 ) {
   (page, expected) = drawn(recipe, limit, unit)
-  var amounts = List<(i128, F64)>(), differences = List<(i128, F64)>()
+  (amount_labels, difference_labels) = page.axes()
+  var amounts = amount_labels.map(label => (cents_at(label, unit), label.number("x")))
+  var differences = difference_labels.map(label => (cents_at(label, unit), label.number("x")))
+  expect amounts.any(point => point.0 == 0) and differences.any(point => point.0 == 0)
+
   for at, row in page.rows {
     line = expected[at]
     (operating, currency) = (line.profit.operating(), line.profit.currency())
@@ -193,7 +244,69 @@ test "all the divisions' bars are on one scale, and colored by profit" (
       start = if operating * currency > 0 { operating } else { 0 }
       differences.append(ends(hatched, line.signed(start), line.signed(start + currency)))
     }
+
+    expect (row.diamond is not none) == (operating * currency < 0)
+    if row.diamond is some(center) {
+      differences.push((line.signed(line.profit.total()), center.x))
+    }
   }
 
   expect is_one_scale(amounts) and is_one_scale(differences)
+}
+
+// ## Layout
+
+fn is_near(a: F64, b: F64) -> Bool { (a - b).abs() < 0.02 }
+
+test "a row's parts are level with its name, under their headings, and on the page" (
+  recipe: Recipe,
+  limit: Limit,
+  unit: Unit,
+) {
+  (page, expected) = drawn(recipe, limit, unit)
+  paper = page.frame[0]
+  top = page.text("Operating").middle()
+  headings = ["Budget", "Actual", "Operating", "Currency", "Total", "%"].map(words => {
+    page.texts().first_where(each => each.words() == words and each.middle() == top)
+      else panic("a heading")
+  })
+
+  labels = page.axes().0 + page.axes().1
+  var above = top
+  for at, row in page.rows {
+    middle = row.name.middle()
+    expect above + 19.9 < middle < paper.number("height") - 10.0
+    above = middle
+
+    figures = row.figures + [row.percent]
+    expect figures.map(each => each.number("x")) == headings.map(each => each.number("x"))
+    expect (figures + row.bars).all(each => is_near(each.middle(), middle))
+    if row.diamond is some(center) { expect is_near(center.y, middle) }
+    expect row.bars.all(bar => bar.number("x") + bar.number("width") < paper.number("width"))
+
+    grid = page.grid_at(middle)
+    expect grid.size == labels.size
+    for tick, x in grid { expect is_near(x, labels[tick].number("x")) }
+
+    // Only a long name is cut short, and a statement's title is beside its first row.
+    name = row.name.words()
+    expect name == expected[at].name
+      or (name.size > 20
+        and name.ends_with("…")
+        and expected[at].name.starts_with(name.trim_suffix("…")))
+    if at == 0 or expected[at - 1].depth == 0 {
+      expect is_near(page.text(expected[at].division).middle(), middle)
+    }
+  }
+}
+
+test "the legend and the hatching give each color its meaning" {
+  page = page_of(Company.of(Recipe { tree: :ladder, sizes: :tiny, seed: 0 }), :tight(3), :ones)
+  (words, effect, color) =
+    each(("Raises profit (F)", "favorable", teal), ("Lowers profit (U)", "unfavorable", red))
+  label = page.frame.find(page.text(words)) else panic("it's in the frame")
+  expect page.frame[label - 1].attribute("fill") == color
+  expect page.frame.any(
+    each => each.source.contains("id=\"hatch-{effect}\"") and each.source.contains(color)
+  )
 }

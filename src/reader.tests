@@ -23,6 +23,24 @@ pub fn Element.figure(self) -> Int {
 
 fn elements_in(text: Str) -> List<Element> { text.lines().map(source => Element { source }) }
 
+// The height at which a bar or a line of text is centered.
+pub fn Element.middle(self) -> F64 {
+  @number("y") + if @is_a("rect") { @number("height") / 2.0 } else { -0.35 * @number("font-size") }
+}
+
+pub data Point { x: F64, y: F64 }
+
+// The path starts at the diamond's top, and its first stroke ends level with the center.
+fn center_of(diamond: Element) -> Point {
+  numbers = diamond.attribute("d")
+    .trim_prefix("M")
+    .replace("l", " ")
+    .words()
+    .list()[..4]
+    .map(word => word.to_float() else panic("a number"))
+  Point { x: numbers[0], y: numbers[1] + numbers[3] }
+}
+
 pub data Row {
   tooltip: Text,
   name: Element,
@@ -31,6 +49,7 @@ pub data Row {
   flag: Element?,
   percent: Element,
   bars: List<Element>,  // the actual bar, the budget marker and the difference's parts
+  diamond: Point?,
 }
 
 fn row_in(group: Str) -> Row {
@@ -43,6 +62,7 @@ fn row_in(group: Str) -> Row {
     flag: if texts.size == 8 { texts[6] } else { none },
     percent: texts[texts.size - 1],
     bars: elements.filter(each => each.is_a("rect") and each.number("height") > 1.0),
+    diamond: elements.first_where(each => each.is_a("path")).map(path => center_of(path)),
   }
 }
 
@@ -50,9 +70,42 @@ fn row_in(group: Str) -> Row {
 pub fn Row.division(self) -> Text { @tooltip.cut(',').0 }
 pub fn Row.account(self) -> Text { between(@tooltip, ", ", ": budget") }
 
-pub data Page { rows: List<Row> }
+// `frame` has all that's outside the rows, such as headings, axes and the legend.
+pub data Page { rows: List<Row>, frame: List<Element> }
 
 pub fn Page.of(picture: Str) -> Page {
   pieces = picture.split_text("<g>").list()
-  Page { rows: pieces[1..].map(piece => row_in(piece.cut_text("</g>").0)) }
+  Page {
+    rows: pieces[1..].map(piece => row_in(piece.cut_text("</g>").0)),
+    frame: pieces.flat_map(piece => elements_in(piece.cut_text("</g>").1 else piece)),
+  }
+}
+
+pub fn Page.texts(self) -> List<Element> { @frame.filter(each => each.is_a("text")) }
+
+pub fn Page.text(self, words: Str) -> Element {
+  @texts().first_where(each => each.words() == words) else panic("no text has those words")
+}
+
+pub fn Page.summary(self) -> Text {
+  (@texts().first_where(each => each.number("font-size") == 14.0) else panic("a summary")).words()
+}
+
+// The axis labels of the amounts, and those of the differences.
+pub fn Page.axes(self) -> (List<Element>, List<Element>) {
+  labels = @texts().filter(each => each.attribute("text-anchor") == "middle")
+  divide = @text("Operating").number("x")
+  (
+    labels.filter(each => each.number("x") < divide),
+    labels.filter(each => each.number("x") > divide),
+  )
+}
+
+// Where the grid lines are that cross a row, from left to right.
+pub fn Page.grid_at(self, middle: F64) -> List<F64> {
+  @frame.filter_map(each => {
+    if not each.is_a("rect") or each.number("width") != 1.0 { return none }
+    if (each.middle() - middle).abs() > each.number("height") / 2.0 { return none }
+    each.number("x") + 0.5
+  })
 }
