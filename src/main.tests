@@ -1,5 +1,6 @@
 // These tests run the real main on a simulated machine.
 import server/scenarios { CommandResult, check_all_or_nothing, read_file, run_command, write_file }
+import ./companies { Company, Limit, Recipe }
 import ./samples
 
 const command = "accounts amounts rates --currency USD"
@@ -34,6 +35,27 @@ test "--rows and --unit change the page" with scenarios {
   })
 }
 
+// page.tests checks these pages against the model, without going through the command.
+test "the command prints the page that its files and options ask for" (
+  recipe: Recipe,
+  limit: Limit,
+  unit: Unit?,
+) with scenarios {
+  company = Company.of(recipe)
+  sheet = Sheet.of(folding.fit(company.statements(), limit.rows()), unit)
+  rates = ledger.parse_rates(company.rates_csv(), "USD")
+  used = Map.of(company.entries, entry => (entry.currency.code, rates[entry.currency.code]))
+  expected = page.draw(sheet, Caption { title: "May", currency: "USD", rates: used })
+  with_files(() => {
+    write_file("accounts", company.accounts_csv())
+    write_file("amounts", company.amounts_csv())
+    write_file("rates", company.rates_csv())
+    unit_option = unit.map(chosen => "--unit {chosen}") else ""
+    expect run_command("{command} --title May --rows {limit.rows()} {unit_option}")
+      == CommandResult { stdout: expected }
+  })
+}
+
 test "a mistake in a file is reported with its line, and nothing is saved" with scenarios {
   with_files(() => {
     write_file("rates", "currency,planned,actual\n")
@@ -42,6 +64,9 @@ test "a mistake in a file is reported with its line, and nothing is saved" with 
       stderr: "variance: amounts, line 3: there's no exchange rate for 'EUR'\n",
     }
 
+    write_file("amounts", samples.amounts_header)
+    expect run_command("{command} -o page.svg")
+      == CommandResult { exit_code: 1, stderr: "variance: amounts: there are no amounts\n" }
     expect read_file("page.svg") is none
   })
 }
