@@ -1,5 +1,6 @@
 // Turns the folded statements into the rows that are printed, from top to bottom.
 import ./lines { Heading, Line }
+import ./money
 import ./statements { Statement }
 import ./variance { Figures, Unit }
 
@@ -32,8 +33,9 @@ fn largest_amount(line: Line) -> i128 {
 }
 
 fn unit_for(largest_cents: i128) -> Unit {
-  [Unit.ones, Unit.thousands].first_where(unit => largest_cents < unit.in_cents * 10_000_000)
-    else :millions
+  [Unit.ones, Unit.thousands].first_where(unit => {
+    money.divide_rounded(largest_cents, unit.in_cents) < 10_000_000
+  }) else :millions
 }
 
 // As in any income statement, a subtotal comes below the lines that it adds up.

@@ -14,3 +14,14 @@ test "the unit suits the largest figure, unless one is chosen" {
   expect Sheet.of(page, none).unit == unit
   expect Sheet.of(page, :exact).rows()[0].rounded.actual == amount * 100
 }
+
+test "an amount that would round up to eight digits takes the next unit" {
+  (amount, unit) = each(
+    ("9999999.49", Unit.ones),
+    ("9999999.50", Unit.thousands),
+    ("-9999999499.99", Unit.thousands),
+    ("-9999999500.00", Unit.millions),
+  )
+
+  expect Sheet.of(statements_of("A,goods,USD,{amount},1\n"), none).unit == unit
+}
