@@ -35,6 +35,9 @@ test "an amount that can't be placed or converted is refused" {
     ("A,profit,USD,1,1", "'profit' is a subtotal"),
     ("A,costs,GBP,1,1", "there's no exchange rate for 'GBP'"),
     ("A,sales,USD,2,2", "line 2 already has this division, account and currency"),
+    ("A\u{a0},sales,USD,1,1", "line 2 already has this division, account and currency"),
+    ("\u{3000}A, sales ,USD,1,1", "line 2 already has this division, account and currency"),
+    ("A,costs,USD,1,000,1", "a row has a different number of cells than the header"),
     ("A,costs,USD,1,", "the actual column is empty"),
     ("A,costs,USD,\"1,000\",1", "the budget amount has to be a number"),
     ("A,costs,USD,1,0.0001", "the actual amount has to be a number"),

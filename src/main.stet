@@ -2,6 +2,7 @@
 import cli
 import io
 import system
+import unicode
 import ./accounts
 import ./folding { RowLimit }
 import ./input { Problem }
@@ -23,7 +24,7 @@ data Options {
   out: cli.File?,                         // save the page here, and don't print it
 }
 
-type Currency = Text where not it.is_blank(), "can't be blank"
+type Currency = Text where not unicode.trim(it).is_empty(), "can't be blank"
 
 Options is cli.Cli {
   accounts as "ACCOUNTS",
@@ -45,13 +46,14 @@ fn parse_file<T: Owned>(file: cli.File, parse: fn(Str) -> T fails Problem) -> T 
 }
 
 fn draw(options: Options) -> Text {
+  currency = unicode.trim(options.currency)
   chart = parse_file(options.accounts, text => accounts.parse(text))
-  rates = parse_file(options.rates, text => ledger.parse_rates(text, options.currency))
+  rates = parse_file(options.rates, text => ledger.parse_rates(text, currency))
   books = parse_file(options.amounts, text => ledger.parse_amounts(text, chart, rates))
   fitted = folding.fit(statements.build(chart, books), options.rows)
   page.draw(Sheet.of(fitted, options.unit), Caption {
     title: options.title,
-    currency: options.currency,
+    currency,
     rates: books.rates_used,
   })
 }

@@ -35,6 +35,12 @@ test "--rows and --unit change the page" with scenarios {
   })
 }
 
+test "spaces around the reporting currency are ignored" with scenarios {
+  with_files(() => {
+    expect run_command("accounts amounts rates -c ' USD '") == run_command(command)
+  })
+}
+
 // page.tests checks these pages against the model, without going through the command.
 test "the command prints the page that its files and options ask for" (
   recipe: Recipe,
