@@ -25,6 +25,17 @@ pub data Amounts {
   actual: Cents = 0,    // the actual amount, at the actual rate
 }
 
+// Names one of the three, so that a claim about sums can be stated once for all of them.
+pub type Basis = budget | constant | actual
+
+pub spec fn Amounts.on(self, basis: Basis) -> Int {
+  match basis {
+    :budget => @budget
+    :constant => @constant
+    :actual => @actual
+  }
+}
+
 pub fn Amounts.plus(self, other: Amounts) -> Amounts {
   Amounts {
     budget: @budget + other.budget,

@@ -2,8 +2,13 @@
 import ./accounts { Chart }
 import ./ledger { Balances, Ledger }
 import ./lines { Heading, Line }
+import ./money { Basis }
 
 pub data Statement { title: Text, bottom_line: Line }
+
+pub spec fn total_of(statements: [Statement], basis: Basis) -> Int {
+  statements.sum(each => each.bottom_line.amounts.on(basis))
+}
 
 // The first statement is always the whole company's. If there's one division, it's the only one.
 pub fn build(chart: Chart, ledger: Ledger) -> List<Statement> {
