@@ -22,12 +22,43 @@ spec fn is_alike(a: Statement, b: Statement) -> Bool {
     and a.bottom_line.amounts == b.bottom_line.amounts
 }
 
+// Whether `shown` is `whole` folded at `cutoff`. Each part that moved more than that has a row, and
+// a part that moved less has one only if there's no other like it to share a row with.
+spec fn is_cut_at(shown: Line, whole: Line, cutoff: Int) -> Bool {
+  small_parts = whole.parts.count(part => part.movement < cutoff)
+  shown.heading == whole.heading
+    and shown.amounts == whole.amounts
+    and every part in whole.parts {
+      part.movement <= cutoff or any row in shown.parts { is_cut_at(row, part, cutoff) }
+    }
+    and every row in shown.parts {
+      is_remainder(row) or any part in whole.parts {
+        is_cut_at(row, part, cutoff) and (part.movement >= cutoff or small_parts <= 1)
+      }
+    }
+}
+
+spec fn is_remainder(row: Line) -> Bool { row.heading.role == :remainder and row.parts.is_empty() }
+
+spec data Cutoff { cents: Int }
+
+spec fn is_page_cut_at(page: [Statement], all: [Statement], cutoff: Cutoff) -> Bool {
+  page.size == all.size and every at in 0..all.size {
+    is_cut_at(page[at].bottom_line, all[at].bottom_line, cutoff.cents)
+  }
+}
+
 // `all` begins with the whole company. A row for every division comes before any detail.
 pub fn fit(all: [Statement], limit: RowLimit) -> List<Statement> {
   claim row_count(result) <= limit
   claim result.size == min(all.size, limit)
   claim if all.size <= limit {
     every at in 0..all.size { is_alike(result[at], all[at]) }
+  }
+
+  // One cutoff holds for the whole page, so nothing is folded to make room for something smaller.
+  claim if all.size <= limit {
+    any cutoff: Cutoff { is_page_cut_at(result, all, cutoff) }
   }
 
   // When divisions have to share a row, none of their amounts is lost or counted twice.
@@ -100,6 +131,7 @@ fn fold_accounts(all: [Statement], limit: RowLimit) -> List<Statement> {
   claim row_count(result) <= limit
   claim result.size == all.size
   claim every at in 0..all.size { is_alike(result[at], all[at]) }
+  claim any cutoff: Cutoff { is_page_cut_at(result, all, cutoff) }
 
   var ranks = List<Rank>()
   for statement in all { add_ranks(statement.bottom_line, edit ranks) }
@@ -107,11 +139,15 @@ fn fold_accounts(all: [Statement], limit: RowLimit) -> List<Statement> {
 
   // Showing one more line never saves a row, so the last one that fits can be found by halving.
   var best = all.map(collapsed), low = 0, high = ranks.size
+  spec var best_cutoff = Cutoff { cents: 1 << 127 }
   while low < high {
+    invariant is_page_cut_at(best, all, best_cutoff)
+
     middle = (low + high) / 2
     page = all.map(each => Statement { ..each, bottom_line: fold(each.bottom_line, ranks[middle]) })
     if row_count(page) <= limit {
       best = page
+      spec best_cutoff = Cutoff { cents: -ranks[middle].0 }
       low = middle + 1
     } else {
       high = middle
@@ -135,13 +171,25 @@ fn add_ranks(line: Line, edit ranks: List<Rank>) {
 // Keeps the lines up to `last_shown`. Their other siblings share one row after them.
 fn fold(line: Line, last_shown: Rank) -> Line {
   claim result.heading == line.heading and result.amounts == line.amounts
+  claim is_cut_at(result, line, -last_shown.0)
 
+  spec cutoff = -last_shown.0
   left_out = line.parts.count(part => rank(part) > last_shown)
+  prove line.parts.count(part => part.movement < cutoff) <= left_out
   if left_out == line.parts.size { return line.collapsed() }
 
   var shown = List<Line>(), rest = List<Line>()
   for at, part in line.parts {
     invariant is_split_of(line.parts[..at], shown, rest)
+    invariant every done in line.parts[..at] {
+      done.movement <= cutoff or any row in shown { is_cut_at(row, done, cutoff) }
+    }
+
+    invariant every row in shown {
+      any done in line.parts {
+        is_cut_at(row, done, cutoff) and (done.movement >= cutoff or left_out == 1)
+      }
+    }
 
     // One line takes no more room under its own name than as a remainder.
     if rank(part) <= last_shown or left_out == 1 {

@@ -19,6 +19,8 @@ pub type Line {
 }
   claim @parts.is_empty() or adds_up_to(@parts, @amounts)
   claim @row_count == 1 + @parts.sum(part => part.row_count)
+  claim @movement >= 0
+  claim every part in @parts { part.movement <= @movement }
 
 pub spec fn adds_up_to(parts: [Line], total: Amounts) -> Bool {
   parts.sum(part => part.amounts.budget) == total.budget
