@@ -14,7 +14,64 @@ pub data Account {
 
 // The accounts are listed level by level, so the bottom line is first and a parent always comes
 // before its children.
-pub type Chart { pub readonly accounts: List<Account>, positions: Map<Text, Size> }
+pub type Chart {
+  pub readonly accounts: List<Account>,
+  positions: Map<Text, Size>,
+  parents: ProofOnly<List<Size>>,  // the bottom line's is itself
+}
+  claim is_tree(@accounts, @parents)
+
+// Each account but the first is listed once as a child, under its parent, which comes before it.
+spec fn is_tree(accounts: [Account], parents: [Size]) -> Bool {
+  accounts.size > 0
+    and parents.size == accounts.size
+    and every at in 1..accounts.size {
+      parents[at] < at and accounts[parents[at]].children.count_of(at) == 1
+    }
+    and every at, account in accounts {
+      every child in account.children { 0 < child < accounts.size and parents[child] == at }
+    }
+}
+
+pub spec fn Chart.is_leaf(self, at: Size) -> Bool {
+  at < @accounts.size and @accounts[at].children.is_empty()
+}
+
+// Whether `account` is `top`, or is anywhere under it.
+pub spec fn Chart.is_within(self, account: Size, top: Size) -> Bool {
+  decreases account
+  claim if result { top <= account }
+
+  account == top or (0 < account < @accounts.size and @is_within(@parents[account], top))
+}
+
+pub proof fn all_are_within_the_bottom_line(chart: Chart, account: Size) {
+  require account < chart.accounts.size
+  decreases account
+  claim chart.is_within(account, 0)
+
+  if account > 0 {
+    all_are_within_the_bottom_line(chart, chart.parents[account])
+  }
+}
+
+// An account that's under `top` is within exactly one of its children, and any other is within
+// none.
+pub proof fn is_within_one_child(chart: Chart, account: Size, top: Size) {
+  require top < chart.accounts.size
+  decreases account
+  claim chart.accounts[top].children.count(child => chart.is_within(account, child))
+    == Int(account != top and chart.is_within(account, top))
+
+  spec children = chart.accounts[top].children
+  if 0 < account < chart.accounts.size {
+    spec parent = chart.parents[account]
+    is_within_one_child(chart, parent, top)
+    prove children.count_of(account) == Int(parent == top)
+    prove children.count(child => chart.is_within(account, child))
+      == children.count_of(account) + children.count(child => chart.is_within(parent, child))
+  }
+}
 
 pub fn Chart.find(self, id: Str) -> Size? { try @positions.get(id) }
 
@@ -59,23 +116,29 @@ fn arrange(declared: Map<Text, Declared>) -> Chart {
   var ids: List<Text> = [root.id]
   var accounts: List<Account> = [Account { name: root.name, kind: root.kind }]
   var positions = Map<Text, Size>()
+  var parents: ProofOnly<List<Size>> = proof_only([0])
   while positions.size < ids.size {
+    invariant is_tree(accounts, parents) and ids.size == accounts.size
+
     at = positions.size
     positions[ids[at]] = at
     below = children.get(ids[at]) else continue
     level = accounts[at].level + 1
     for child in below {
+      invariant is_tree(accounts, parents) and at < ids.size == accounts.size
+
       if level >= max_levels {
         fail Problem { line: child.line, message: "the tree has more than {max_levels} levels" }
       }
 
       accounts[at].children.push(ids.size)
+      parents = proof_only(parents + [at])
       ids.push(child.id)
       accounts.push(Account { name: child.name, kind: child.kind, level })
     }
   }
 
-  Chart { accounts, positions }
+  Chart { accounts, positions, parents }
 }
 
 fn children_by_parent(declared: Map<Text, Declared>) -> Map<Text, List<Declared>> {
