@@ -27,6 +27,15 @@ pub spec fn Ledger.total(self, basis: Basis) -> Int {
   @divisions.entry_list().sum(entry => sum_of(entry.value, basis))
 }
 
+// An amount on a subtotal, or on no account at all, would be left out of every statement.
+pub spec fn is_on_leaves(balances: Balances, chart: Chart) -> Bool {
+  every account, _ in balances { chart.is_leaf(account) }
+}
+
+pub spec fn Ledger.uses_only_leaves(self, chart: Chart) -> Bool {
+  every _, balances in @divisions { is_on_leaves(balances, chart) }
+}
+
 const par = Rates { planned: 1, actual: 1 }
 
 // The reporting currency is always in the result, whether or not the file lists it.
@@ -64,8 +73,14 @@ fn amount_in(record: Record, column: Str) -> Local {
 }
 
 pub fn parse_amounts(text: Str, chart: Chart, rates_by_currency: Map<Text, Rates>) -> Ledger {
+  claim if succeeds {
+    result.uses_only_leaves(chart) and not result.divisions.is_empty()
+  }
+
   var ledger = Ledger {}, first_lines = Map<(Text, Size, Text), Int>()
   input.each_record(text, ["division", "account", "currency", "budget", "actual"], record => {
+    invariant ledger.uses_only_leaves(chart)
+
     division = record.required("division")
     account = account_in(record, chart)
     currency = record.required("currency")
@@ -105,6 +120,10 @@ fn Ledger.book(edit self, division: Str, account: Size, amounts: Amounts) {
     @balance(name, other, basis) == (old self).balance(name, other, basis) + added
   }
 
+  claim every chart: Chart {
+    if (old self).uses_only_leaves(chart) and chart.is_leaf(account) { @uses_only_leaves(chart) }
+  }
+
   add_to(edit @divisions.get_or_insert(division, Map()), account, amounts)
 }
 
@@ -130,6 +149,9 @@ pub fn Ledger.consolidated(self) -> Balances {
   }
 
   claim every basis: Basis { sum_of(result, basis) == @total(basis) }
+  claim every account, _ in result {
+    any _, balances in @divisions { balances.has(account) }
+  }
 
   var totals: Balances = Map()
   for _, balances in @divisions {
@@ -139,6 +161,10 @@ pub fn Ledger.consolidated(self) -> Balances {
         == @divisions.entry_list().sum(entry => balance_in(entry.value, account, basis))
     }
 
+    invariant every account, _ in totals {
+      any _, each in @divisions { each.has(account) }
+    }
+
     add_all(edit totals, balances)
   }
 
@@ -146,6 +172,7 @@ pub fn Ledger.consolidated(self) -> Balances {
 }
 
 fn add_all(edit totals: Balances, balances: Balances) {
+  claim every account, _ in totals { (old totals).has(account) or balances.has(account) }
   claim every account: Size, basis: Basis {
     balance_in(totals, account, basis)
       == balance_in(old totals, account, basis) + balance_in(balances, account, basis)
@@ -156,6 +183,7 @@ fn add_all(edit totals: Balances, balances: Balances) {
   }
 
   for account, amounts in balances {
+    invariant every other, _ in totals { (old totals).has(other) or balances.has(other) }
     invariant every other: Size, basis: Basis {
       added = if _rest.has(other) { 0 } else { balance_in(balances, other, basis) }
       balance_in(totals, other, basis) == balance_in(old totals, other, basis) + added
