@@ -1,8 +1,9 @@
 // Chooses which lines get a row. All the statements compete for the same page, so a division with
 // a lot to explain gets more of it.
+import ./ledger { Ledger }
 import ./lines { Heading, Line }
 import ./money { Basis, Cents }
-import ./statements { Statement, total_of }
+import ./statements { Statement, has_whole_ledger, total_of }
 
 // The smallest page shows the whole company, one division and the rest of them.
 pub type RowLimit = Int where it >= 3
@@ -63,6 +64,9 @@ pub fn fit(all: [Statement], limit: RowLimit) -> List<Statement> {
 
   // When divisions have to share a row, none of their amounts is lost or counted twice.
   claim if all.size > limit { shares_last_row(result, all) }
+  claim every books: Ledger {
+    if has_whole_ledger(all, books) { has_whole_ledger(result, books) }
+  }
 
   if all.size <= limit { fold_accounts(all, limit) } else { fold_divisions(all, limit) }
 }

@@ -51,6 +51,9 @@ fn draw(options: Options) -> Text {
   rates = parse_file(options.rates, text => ledger.parse_rates(text, currency))
   books = parse_file(options.amounts, text => ledger.parse_amounts(text, chart, rates))
   fitted = folding.fit(statements.build(chart, books), options.rows)
+
+  // Every amount that was booked is on the page that's drawn.
+  prove statements.has_whole_ledger(fitted, books)
   page.draw(Sheet.of(fitted, options.unit), Caption {
     title: options.title,
     currency,

@@ -12,6 +12,14 @@ pub spec fn total_of(statements: [Statement], basis: Basis) -> Int {
   statements.sum(each => each.bottom_line.amounts.on(basis))
 }
 
+// The company's bottom line is the sum of the ledger, and the divisions' bottom lines add up to it.
+pub spec fn has_whole_ledger(page: [Statement], ledger: Ledger) -> Bool {
+  page.size > 0 and every basis: Basis {
+    page[0].bottom_line.amounts.on(basis) == ledger.total(basis)
+      and (page.size == 1 or total_of(page[1..], basis) == ledger.total(basis))
+  }
+}
+
 // The sum of the balances that are at or under an account.
 spec fn booked_within(chart: Chart, top: Size, balances: Balances, basis: Basis) -> Int {
   balances.entry_list()
@@ -49,6 +57,8 @@ pub fn build(chart: Chart, ledger: Ledger) -> List<Statement> {
       and is_statement_of(result[first + at], chart, division.value)
   }
 
+  claim if ledger.divisions.size > 0 { has_whole_ledger(result, ledger) }
+
   has_several = ledger.divisions.size > 1
   count = Int(has_several) + ledger.divisions.size
   var statements = List<Statement>()
@@ -59,6 +69,11 @@ pub fn build(chart: Chart, ledger: Ledger) -> List<Statement> {
 
   for done, division in ledger.divisions.entry_list() {
     invariant statements.size == first + done
+    invariant every basis: Basis {
+      total_of(statements[first..], basis)
+        == ledger.divisions.entry_list()[..done].sum(each => sum_of(each.value, basis))
+    }
+
     invariant if first == 1 { is_statement_of(statements[0], chart, ledger.consolidated()) }
     invariant every at, each in ledger.divisions.entry_list()[..done] {
       statements[first + at].title == each.key

@@ -28,10 +28,7 @@ fn in_unit(profit: Cents, kind: Kind, unit: Unit) -> i128 {
 // The three amounts are rounded first and subtracted afterward. Rounding each difference by itself
 // would be a little closer, but the row would no longer add up.
 pub fn Figures.of(amounts: Amounts, kind: Kind, unit: Unit) -> Figures {
-  claim result.kind == kind
-  claim is_nearest(result.budget, amounts.budget, kind, unit)
-  claim is_nearest(result.actual, amounts.actual, kind, unit)
-  claim is_nearest(result.budget + result.operating, amounts.constant, kind, unit)
+  claim result.shows(amounts, kind, unit)
 
   budget = in_unit(amounts.budget, kind, unit)
   constant = in_unit(amounts.constant, kind, unit)
@@ -44,6 +41,13 @@ pub fn Figures.of(amounts: Amounts, kind: Kind, unit: Unit) -> Figures {
     operating: constant - budget,
     currency: actual - constant,
   }
+}
+
+pub spec fn Figures.shows(self, amounts: Amounts, kind: Kind, unit: Unit) -> Bool {
+  @kind == kind
+    and is_nearest(@budget, amounts.budget, kind, unit)
+    and is_nearest(@actual, amounts.actual, kind, unit)
+    and is_nearest(@budget + @operating, amounts.constant, kind, unit)
 }
 
 spec fn is_nearest(figure: Int, profit: Int, kind: Kind, unit: Unit) -> Bool {
