@@ -119,3 +119,22 @@ pub proof fn rates_and_performance_stay_apart(
   claim if actual == budget { row.operating == 0 }
   claim if rates.actual == rates.planned { row.currency == 0 }
 }
+
+// Wherever the rate had ended up, the operating difference would read the same. And whatever the
+// budget had been, so would the currency difference.
+pub proof fn neither_part_depends_on_the_other_cause(
+  kind: Kind,
+  budget: Local,
+  actual: Local,
+  rates: Rates,
+  other_budget: Local,
+  other_rate: money.Rate,
+  unit: Unit,
+) {
+  spec row = Figures.of(money.convert(kind, budget, actual, rates), kind, unit)
+  spec moved = Rates { ..rates, actual: other_rate }
+  claim Figures.of(money.convert(kind, budget, actual, moved), kind, unit).operating
+    == row.operating
+  claim Figures.of(money.convert(kind, other_budget, actual, rates), kind, unit).currency
+    == row.currency
+}
