@@ -3,13 +3,13 @@ import cli
 import io
 import system
 import unicode
-import ./accounts
+import ./accounts { Chart }
 import ./folding { RowLimit }
 import ./input { Problem }
-import ./ledger
+import ./ledger { Ledger }
 import ./page { Caption }
 import ./sheet { Sheet }
-import ./statements
+import ./statements { Statement }
 import ./variance { Unit }
 
 // Draws an income statement against its budget, as one SVG page.
@@ -45,15 +45,19 @@ fn parse_file<T: Owned>(file: cli.File, parse: fn(Str) -> T fails Problem) -> T 
   }
 }
 
+fn fitted_statements(chart: Chart, books: Ledger, rows: RowLimit) -> List<Statement> {
+  proved require books.uses_only_leaves(chart) and not books.divisions.is_empty()
+  claim statements.has_whole_ledger(result, books)
+
+  folding.fit(statements.build(chart, books), rows)
+}
+
 fn draw(options: Options) -> Text {
   currency = unicode.trim(options.currency)
   chart = parse_file(options.accounts, text => accounts.parse(text))
   rates = parse_file(options.rates, text => ledger.parse_rates(text, currency))
   books = parse_file(options.amounts, text => ledger.parse_amounts(text, chart, rates))
-  fitted = folding.fit(statements.build(chart, books), options.rows)
-
-  // Every amount that was booked is on the page that's drawn.
-  prove statements.has_whole_ledger(fitted, books)
+  fitted = fitted_statements(chart, books, options.rows)
   page.draw(Sheet.of(fitted, options.unit), Caption {
     title: options.title,
     currency,
