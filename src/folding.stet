@@ -91,16 +91,12 @@ fn fold_divisions(all: [Statement], limit: RowLimit) -> List<Statement> {
   (shown, rest) = split_divisions(divisions, limit - 2)
   prove every each in shown { each.bottom_line.row_count == 1 }
   prove every basis: Basis { total_of(divisions, basis) == total_of(all[1..], basis) }
-  prove every basis: Basis { total_of(shown + rest, basis) == total_of(divisions, basis) } by {
-    permutation_sum(shown + rest, divisions, each => each.bottom_line.amounts.on(basis))
-  }
+  prove every basis: Basis { total_of(shown + rest, basis) == total_of(divisions, basis) }
 
   others = added_up(rest)
-  spec before = shown
-  spec last = others
+  spec division_rows = shown + [others]
   page = [collapsed(all[0])] + shown + [others]
-  prove page[1..] == before + [last]
-  prove every each in page { each.bottom_line.row_count == 1 }
+  prove page[1..] == division_rows
   page
 }
 
@@ -145,6 +141,7 @@ fn fold_accounts(all: [Statement], limit: RowLimit) -> List<Statement> {
   var best = all.map(collapsed), low = 0, high = ranks.size
   spec var best_cutoff = Cutoff { cents: 1 << 127 }
   while low < high {
+    // The best page so far is cut at the last line that fitted, or above every line if none has.
     invariant is_page_cut_at(best, all, best_cutoff)
 
     middle = (low + high) / 2

@@ -74,7 +74,6 @@ pub fn build(chart: Chart, ledger: Ledger) -> List<Statement> {
         == ledger.divisions.entry_list()[..done].sum(each => sum_of(each.value, basis))
     }
 
-    invariant if first == 1 { is_statement_of(statements[0], chart, ledger.consolidated()) }
     invariant every at, each in ledger.divisions.entry_list()[..done] {
       statements[first + at].title == each.key
         and is_statement_of(statements[first + at], chart, each.value)

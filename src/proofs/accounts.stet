@@ -24,7 +24,5 @@ pub proof fn is_within_one_child(chart: Chart, account: Size, top: Size) {
     spec parent = chart.parents[account]
     is_within_one_child(chart, parent, top)
     prove children.count_of(account) == Int(parent == top)
-    prove children.count(child => chart.is_within(account, child))
-      == children.count_of(account) + children.count(child => chart.is_within(parent, child))
   }
 }

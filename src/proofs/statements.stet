@@ -12,6 +12,7 @@ proof fn a_leaf_has_its_own_balance(chart: Chart, at: Size, balances: Balances, 
   }
 }
 
+// Adding up by child and adding up by balance agree, since each balance is within one child.
 proof fn children_add_up(chart: Chart, at: Size, balances: Balances, basis: Basis) {
   require at < chart.accounts.size and not balances.has(at)
   claim chart.accounts[at].children.sum(child => booked_within(chart, child, balances, basis))
@@ -35,6 +36,7 @@ proof fn children_add_up(chart: Chart, at: Size, balances: Balances, basis: Basi
   )
 }
 
+// What an account's amount adds to the line for `top`.
 spec fn share(chart: Chart, top: Size, account: Size, amount: Int) -> Int {
   if chart.is_within(account, top) { amount } else { 0 }
 }
