@@ -51,7 +51,8 @@ spec fn is_page_cut_at(page: [Statement], all: [Statement], cutoff: Cutoff) -> B
 
 // `all` begins with the whole company. A row for every division comes before any detail.
 pub fn fit(all: [Statement], limit: RowLimit) -> List<Statement> {
-  claim row_count(result) <= limit
+  // This doesn't call `row_count`, where a slip would change the claim along with the code.
+  claim result.sum(each => each.bottom_line.row_count) <= limit
   claim result.size == min(all.size, limit)
   claim if all.size <= limit {
     every at in 0..all.size { is_alike(result[at], all[at]) }
