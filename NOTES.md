@@ -29,6 +29,8 @@
 - A difference points the way of its number: overspending is positive, goes right, and is red.
 - Each part of a difference has its own color. If they pull apart, a diamond marks the total.
 - The automatic unit is the finest that keeps amounts to seven digits, from ones up to millions.
+- The summary uses the rounded figures, so it says "on budget" when the printed difference is 0.
+- Axis labels count in the page's unit, so `2M` on a page in thousands is two billion.
 - Every division gets a row before any account does. If they don't all fit, those that explain least
   share the last row. With one division, there's no separate statement for the company.
 - Between accounts that explain the same amount, the one that's higher in the tree is opened first.
@@ -36,7 +38,7 @@
   its subtotal's kind. A single account that's left over keeps its own row.
 - An account that a division has no entry for is left out of that division's statement.
 - The page is as tall as its rows and as wide as its figures. Long names and notes are cut short.
-- Accounts, divisions and currencies are matched exactly, apart from spaces around them.
+- Accounts, divisions and currencies are matched exactly, apart from spaces of any kind around them.
 - A blank amount is refused, as is a second entry for the same division, account and currency.
 - Amounts can have 3 decimal places and reach about 9 quadrillion. Rates can have 12 and reach about
   9 million. The tree can have 1,000 levels. Anything beyond these is refused, and never rounded.

@@ -40,24 +40,47 @@ actual × (the actual rate − the planned rate).
 
 ## What's proved, and what's tested
 
-Proved, about the figures that are handed to the drawing code:
+The proofs begin with an entry that has been read, and end with the rows that are handed to the
+drawing code. They hold whenever a page is made, and don't say that one will be.
+
+Proved, about a row's figures:
 - Operating plus currency is the total difference, and that's actual minus budget, in every unit.
 - An amount is converted to the nearest cent, and a budget or an actual is rounded to the nearest unit.
 - A difference is favorable only if it raises profit, and unfavorable only if it lowers it. It's
-  neutral only if it's less than one printed unit. A cost that rose in the reporting currency
-  never has a favorable total, and one that rose locally never has a favorable operating part.
+  neutral only if it's less than one printed unit. An entry's cost that rose in the reporting
+  currency never has a favorable total, and one that rose locally never has a favorable operating part.
 - An entry that met its local budget has no operating difference, and one whose rate was as planned
-  has no currency difference.
+  has no currency difference. The actual rate has no effect on its operating difference, nor the
+  budget on its currency difference.
 - A percentage is withheld exactly when the budget is zero or has the opposite sign to the actual.
   Otherwise it's right to the nearest tenth.
-- Before rounding, an open subtotal is the sum of its rows. Folding accounts changes no statement's
-  bottom line, and folding never leaves more rows than the limit.
+
+Proved, about counting each amount once, before it's rounded to the page's unit:
+- Booking an entry adds it to its own division's account, and to no other. The company's amount for
+  an account is the sum of the divisions'.
+- Every line of a statement is the sum of what was booked at or under its account, and the bottom
+  line has all of it. An open subtotal is the sum of its rows, however much is folded.
+- Folding changes no amount of a line that keeps its row. If there's a row for each statement, every
+  division keeps its own. Otherwise each division that's named has its own bottom line, and together
+  with the last row they add up to the company's.
+- Each line that's left after folding becomes one row, with that line's figures.
+
+Proved, about fitting the page:
+- There are never more rows than the limit.
+- One cutoff holds for the whole page. A line that explains more than that has a row. One that
+  explains less has a row only if none of its siblings is below the cutoff too.
 
 Only tested:
-- That each entry reaches the right rows, once, and that the SVG shows the right figures, colors and
-  bar lengths on scales that the divisions share. Generated pages are read back and compared with a
-  plain model.
-- Which accounts and divisions are folded, and the sum of the divisions that don't fit.
-- Reading the files and refusing bad ones, fitting text, and saving the page all or nothing.
+- How much a line explains, and that the cutoff is low enough to fill the page. Also how ties are
+  broken, which divisions share the last row, and the name and kind of a shared row.
+- Reading the files and refusing bad ones. That includes booking each row of the file once, with
+  its own rates and its account's kind, and giving each account the parent that the file names.
+- All that's drawn: the figures, colors, flags, percentages, tooltips and summary, and that the bars,
+  markers, diamonds and axes are on scales that the divisions share.
+- Choosing the unit, fitting text, and saving the page all or nothing.
+
+src/companies.tests generates companies with a ladder of profits or a random tree, up to seven
+divisions, and amounts that need rounding. Their pages are read back, in every unit, and
+compared with src/model.tests, which works out each row from the entries alone.
 
 Sums are checked for overflow at run time. Half a million entries take about half a second and 220 MB.
