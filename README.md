@@ -67,8 +67,9 @@ Proved, about counting each amount once, before it's rounded to the page's unit:
 
 Proved, about fitting the page:
 - There are never more rows than the limit.
-- One cutoff holds for the whole page. A line that explains more than that has a row. One that
-  explains less has a row only if none of its siblings is below the cutoff too.
+- If there's a row for each statement, one cutoff holds for the accounts and subtotals in all of
+  them. One that explains more than that has a row. One that explains less has a row only if none of
+  its siblings is below the cutoff too.
 
 Only tested:
 - How much a line explains, and that the cutoff is low enough to fill the page. Also how ties are
