@@ -1,6 +1,7 @@
 // These tests run the real main on a simulated machine.
 import server/scenarios { CommandResult, check_all_or_nothing, read_file, run_command, write_file }
 import ./companies { Company, Limit, Recipe }
+import ./reader { Page }
 import ./samples
 
 const command = "accounts amounts rates --currency USD"
@@ -38,6 +39,32 @@ test "--rows and --unit change the page" with scenarios {
 test "spaces around the reporting currency are ignored" with scenarios {
   with_files(() => {
     expect run_command("accounts amounts rates -c ' USD '") == run_command(command)
+  })
+}
+
+// The last row of this name, on the page that these amounts make.
+fn row_named(name: Str, amounts: Str) -> reader.Row {
+  write_file("amounts", samples.amounts_header + amounts)
+  page = Page.of(run_command("{command} --unit exact").stdout)
+  page.rows.last_where(row => row.account() == name) else panic("it has a row")
+}
+
+// At 1.25 dollars to the euro, none of the budgets in these two tests comes to a whole cent.
+test "a budget that breaks even in another currency has no percentage" with scenarios {
+  with_files(() => {
+    profit =
+      row_named("Profit", "A,goods,EUR,900.02,950\nA,wages,EUR,450.01,450\nA,rent,EUR,450.01,450\n")
+    expect (profit.figures[0].words(), profit.percent.words()) == ("0.00", "n/m")
+  })
+}
+
+test "costs that rose in all are never shown as a saving" with scenarios {
+  with_files(() => {
+    costs = row_named(
+      "Costs",
+      "A,wages,EUR,9.02,9.01\nA,rent,EUR,9.02,9.01\nA,power,EUR,9.02,9.01\nA,travel,EUR,9,9.04\n",
+    )
+    expect costs.figures[2].words() == "+0.01"
   })
 }
 
