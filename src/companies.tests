@@ -55,6 +55,22 @@ pub fn Company.of(recipe: Recipe) -> Company {
   Company { accounts: tree, currencies, entries }
 }
 
+// Changes one budget for each division and currency, so that together they come to no profit.
+pub fn Company.planned_to_break_even(self) -> Company {
+  var entries = List<Entry>()
+  for _, group in @entries.group_by(entry => (entry.division, entry.currency.code)) {
+    others = group[1..].sum(entry => @sign_of(entry) * entry.budget)
+    entries.push(Entry { ..group[0], budget: -@sign_of(group[0]) * others })
+    entries.extend(group[1..])
+  }
+
+  Company { ..self, entries }
+}
+
+fn Company.sign_of(self, entry: Entry) -> Int {
+  if @accounts[entry.account].kind == :income { 1 } else { -1 }
+}
+
 // ## Trees
 
 // Each row has a name, its parent's name and a kind.

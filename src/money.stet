@@ -80,3 +80,19 @@ pub fn convert(kind: Kind, budget: Local, actual: Local, rates: Rates) -> Amount
     actual: sign * to_cents(actual, rates.actual),
   }
 }
+
+// A subtotal is the same however its money is spread over entries. So amounts that cancel out in
+// their own currency leave nothing behind, which could pass for a budget or a saving.
+pub proof fn splitting_an_entry_changes_nothing(
+  kind: Kind,
+  budgets: (Local, Local, Local),
+  actuals: (Local, Local, Local),
+  rates: Rates,
+  basis: Basis,
+) {
+  require budgets.0.units == budgets.1.units + budgets.2.units
+  require actuals.0.units == actuals.1.units + actuals.2.units
+  claim convert(kind, budgets.0, actuals.0, rates).on(basis)
+    == convert(kind, budgets.1, actuals.1, rates).on(basis)
+      + convert(kind, budgets.2, actuals.2, rates).on(basis)
+}

@@ -104,6 +104,21 @@ test "a percentage comes from the unrounded amounts, or is withheld" (
   }
 }
 
+// This doesn't use the model's conversion, which could share a mistake in the rule.
+test "a plan to break even has no budget and no percentage, whatever the rates" (
+  recipe: Recipe,
+  limit: Limit,
+  unit: Unit,
+) {
+  company = Company.of(recipe).planned_to_break_even()
+  bottom_lines =
+    page_of(company, limit, unit).rows.filter(row => row.account() == company.accounts[0].name)
+  expect not bottom_lines.is_empty()
+  for row in bottom_lines {
+    expect row.figures[0].figure() == 0 and row.percent.words() == "n/m"
+  }
+}
+
 test "printed rows add up in any unit" (recipe: Recipe, limit: Limit, unit: Unit) {
   for row in page_of(Company.of(recipe), limit, unit).rows {
     [budget, actual, operating, currency, total] =
