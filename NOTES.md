@@ -21,10 +21,12 @@
 7. The same amount has the same length in every division.
 
 ## Other rules that a user would notice
-- Each entry is rounded to a hundredth of the reporting currency, with halves away from zero.
+- Entries are converted and added up without rounding. Each row is then rounded, with halves away
+  from zero.
 - A printed difference is the gap between rounded amounts, so it can be up to one unit from the exact
-  one, and a rounded column may not add up. With `--unit exact`, columns add up too.
-- Bars and percentages use unrounded amounts. So a budget that only prints as 0 has a percentage.
+  one, and a rounded column may not add up. That goes for `--unit exact` too, which rounds to cents.
+- Bars and tooltips are to the cent, whatever the unit. Percentages use unrounded amounts, so a
+  budget that only prints as 0 has a percentage.
 - A percentage is of the budget's size, so it has the difference's sign. From 1,000% it reads `>+999%`.
 - A difference points the way of its number: overspending is positive, goes right, and is red.
 - Each part of a difference has its own color. If they pull apart, a diamond marks the total.
@@ -41,5 +43,6 @@
 - Accounts, divisions and currencies are matched exactly, apart from spaces of any kind around them.
 - A blank amount is refused, as is a second entry for the same division, account and currency.
 - Amounts can have 3 decimal places and reach about 9 quadrillion. Rates can have 12 and reach about
-  9 million. The tree can have 1,000 levels. Anything beyond these is refused, and never rounded.
+  9 million. Converted, the entries can come to 10 quintillion in all, ignoring signs. The tree can
+  have 1,000 levels. Anything beyond these is refused, and never rounded.
 - `--out` can't be one of the inputs.

@@ -45,7 +45,8 @@ drawing code. They hold whenever a page is made, and don't say that one will be.
 
 Proved, about a row's figures:
 - Operating plus currency is the total difference, and that's actual minus budget, in every unit.
-- An amount is converted to the nearest cent, and a budget or an actual is rounded to the nearest unit.
+- An amount is converted exactly, so a sum doesn't depend on how it's split into entries. A row's
+  budget and actual are then rounded to the nearest unit.
 - A difference is favorable only if it raises profit, and unfavorable only if it lowers it. It's
   neutral only if it's less than one printed unit. An entry's cost that rose in the reporting
   currency never has a favorable total, and one that rose locally never has a favorable operating part.

@@ -1,10 +1,11 @@
-import ./money { Amounts, Kind }
+import ./money { Kind }
+import ./samples { in_cents }
 
 // A cent is a pixel, and zero is at 100.
 fn plain_scale() -> Scale { Scale.covering([-100, 100], 0.0, 200.0) }
 
 fn drawn(budget: Cents, constant: Cents, actual: Cents, kind: Kind) -> List<Text> {
-  row = Figures.of(Amounts { budget, constant, actual }, kind, :exact)
+  row = Figures.of(in_cents(budget, constant, actual), kind, :exact)
   texts(difference(row, plain_scale(), 5.0))
 }
 
@@ -30,7 +31,7 @@ test "a currency gain doesn't cover up lost sales" {
 expect drawn(50, 50, 50, :income) == []
 
 test "a loss is drawn to the left of zero, with its budget marked" {
-  row = Figures.of(Amounts { budget: 20, constant: -30, actual: -30 }, :income, :exact)
+  row = Figures.of(in_cents(20, -30, -30), :income, :exact)
   expect texts(amounts(row, plain_scale(), 5.0)) == texts([
     svg.rect(at(70.0, 30.0), :income),
     svg.rect(Area { x: 119.0, y: -3.0, width: 2.0, height: 16.0 }, :ink),

@@ -35,7 +35,7 @@ pub fn Figure.text(self, row: Row, unit: Unit) -> Text {
     :operating => wording.change(row.rounded.operating, unit)
     :currency => wording.change(row.rounded.currency, unit)
     :difference => wording.change(row.rounded.difference, unit)
-    :percent => wording.percent(row.exact)
+    :percent => wording.percent(row.percent_in_tenths)
   }
 }
 
@@ -46,7 +46,7 @@ pub fn Figure.effect(self, row: Row) -> Effect? {
     :operating => row.rounded.effect(row.rounded.operating)
     :currency => row.rounded.effect(row.rounded.currency)
     :difference => row.rounded.effect(row.rounded.difference)
-    :percent => match row.exact.percent_in_tenths() {
+    :percent => match row.percent_in_tenths {
       some(tenths) => row.exact.effect(tenths)
       none => :neutral
     }

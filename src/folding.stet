@@ -2,7 +2,7 @@
 // a lot to explain gets more of it.
 import ./ledger { Ledger }
 import ./lines { Heading, Line }
-import ./money { Basis, Cents }
+import ./money { Basis, Unrounded }
 import ./statements { Statement, has_whole_ledger, total_of }
 
 // The smallest page shows the whole company, one division and the rest of them.
@@ -10,7 +10,7 @@ pub type RowLimit = Int where it >= 3
 
 // Lines are shown in this order, lowest first. A parent moved at least as much as any of its
 // children, so it always comes before them.
-type Rank = (Cents, Int)
+type Rank = (Unrounded, Int)
 
 fn rank(line: Line) -> Rank { (-line.movement, line.heading.order) }
 
@@ -41,11 +41,11 @@ spec fn is_cut_at(shown: Line, whole: Line, cutoff: Int) -> Bool {
 
 spec fn is_remainder(row: Line) -> Bool { row.heading.role == :remainder and row.parts.is_empty() }
 
-spec data Cutoff { cents: Int }
+spec data Cutoff { movement: Int }
 
 spec fn is_page_cut_at(page: [Statement], all: [Statement], cutoff: Cutoff) -> Bool {
   page.size == all.size and every at in 0..all.size {
-    is_cut_at(page[at].bottom_line, all[at].bottom_line, cutoff.cents)
+    is_cut_at(page[at].bottom_line, all[at].bottom_line, cutoff.movement)
   }
 }
 
@@ -140,7 +140,7 @@ fn fold_accounts(all: [Statement], limit: RowLimit) -> List<Statement> {
 
   // Showing one more line never saves a row, so the last one that fits can be found by halving.
   var best = all.map(collapsed), low = 0, high = ranks.size
-  spec var best_cutoff = Cutoff { cents: 1 << 127 }
+  spec var best_cutoff = Cutoff { movement: 1 << 127 }
   while low < high {
     // The best page so far is cut at the last line that fitted, or above every line if none has.
     invariant is_page_cut_at(best, all, best_cutoff)
@@ -149,7 +149,7 @@ fn fold_accounts(all: [Statement], limit: RowLimit) -> List<Statement> {
     page = all.map(each => Statement { ..each, bottom_line: fold(each.bottom_line, ranks[middle]) })
     if row_count(page) <= limit {
       best = page
-      spec best_cutoff = Cutoff { cents: -ranks[middle].0 }
+      spec best_cutoff = Cutoff { movement: -ranks[middle].0 }
       low = middle + 1
     } else {
       high = middle

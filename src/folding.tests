@@ -1,6 +1,6 @@
 import ./companies { Company, Limit, Recipe }
 import ./model
-import ./samples { statements_of }
+import ./samples { cents, statements_of }
 
 // Writes a line as `Parent(Child; Child)`.
 fn outline(line: Line) -> Text {
@@ -60,7 +60,7 @@ test "a mix of costs and income is netted like its subtotal" {
   rows = "A,goods,USD,1,9\nA,rent,USD,5,5\nA,grants,USD,2,2\n"
   remainder = fit(statements_of(rows), 3)[0].bottom_line.parts[1]
   expect remainder.heading.name == "2 others, net: Costs, Grants"
-  expect remainder.heading.kind == :income and remainder.amounts.actual == -3_00
+  expect remainder.heading.kind == :income and remainder.amounts.actual == cents(-3_00)
 }
 
 test "divisions that don't fit share the last row" {
@@ -69,7 +69,8 @@ test "divisions that don't fit share the last row" {
 
   page = fit(all, 4)
   expect page.map(each => each.title) == ["All divisions", "B", "D", "2 other divisions"]
-  expect page[3].bottom_line.amounts.budget == 30_00 and page[3].bottom_line.amounts.actual == 33_00
+  expect page[3].bottom_line.amounts.budget == cents(30_00)
+  expect page[3].bottom_line.amounts.actual == cents(33_00)
 }
 
 fn expect_same(company: Company, line: Line, expected: model.Line) {
@@ -93,12 +94,12 @@ test "a page is folded as the model folds it, a line at a time" (recipe: Recipe,
 }
 
 // How much the entries explain, for the lines that have a row and for those that don't.
-data Sizes { chosen: List<Cents> = [], folded: List<Cents> = [] }
+data Sizes { chosen: List<Unrounded> = [], folded: List<Unrounded> = [] }
 
 // A line whose siblings all have rows may have got its own for free, so the smallest of a full set
 // isn't noted.
 fn Sizes.note(edit self, company: Company, whole: model.Line, shown: Line) {
-  var with_rows = List<Cents>()
+  var with_rows = List<Unrounded>()
   for part in whole.parts {
     explained = model.explained_by(company, part.entries)
     if shown.parts.first_where(row => row.heading.name == part.name) is some(row) {

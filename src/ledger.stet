@@ -1,7 +1,7 @@
 // Reads the exchange rates and the local amounts, and converts each division's accounts.
 import ./accounts { Chart }
 import ./input { Record }
-import ./money { Amounts, Basis, Local, Rate, RateNumber, Rates }
+import ./money { Amounts, Basis, Local, Rate, RateNumber, Rates, Unrounded }
 
 // Amounts by the account's position in the chart. An account that was never used is left out.
 pub type Balances = Map<Size, Amounts>
@@ -35,6 +35,10 @@ pub spec fn is_on_leaves(balances: Balances, chart: Chart) -> Bool {
 pub spec fn Ledger.uses_only_leaves(self, chart: Chart) -> Bool {
   every _, balances in @divisions { is_on_leaves(balances, chart) }
 }
+
+// Ten quintillion of the reporting currency. If a file's amounts come to no more than this, then no
+// sum or difference of them overflows, even times the 1,000 that a percentage needs.
+const max_turnover: Unrounded = 10_000_000_000_000_000_000 * 1_000_000_000_000_000
 
 const par = Rates { planned: 1, actual: 1 }
 
@@ -78,6 +82,7 @@ pub fn parse_amounts(text: Str, chart: Chart, rates_by_currency: Map<Text, Rates
   }
 
   var ledger = Ledger {}, first_lines = Map<(Text, Size, Text), Int>()
+  var turnover: Unrounded = 0
   input.each_record(text, ["division", "account", "currency", "budget", "actual"], record => {
     invariant ledger.uses_only_leaves(chart)
 
@@ -95,6 +100,11 @@ pub fn parse_amounts(text: Str, chart: Chart, rates_by_currency: Map<Text, Rates
 
     kind = chart.accounts[account].kind
     amounts = money.convert(kind, amount_in(record, "budget"), amount_in(record, "actual"), rates)
+    turnover += amounts.largest()
+    if turnover > max_turnover {
+      fail record.problem("the converted amounts so far come to more than 10 quintillion")
+    }
+
     ledger.book(division, account, amounts)
     ledger.rates_used[currency] = rates
   })

@@ -1,4 +1,5 @@
 import ./input { Problem }
+import ./samples { in_cents }
 
 const rates_header = "currency,planned,actual\n"
 
@@ -15,17 +16,14 @@ fn ledger_of(rows: Str) -> Ledger {
 test "an account's currencies are converted and added up" {
   ledger = ledger_of("West,sales,USD,5,6\nEast,costs,USD,2,1\nWest,sales,EUR,100,110\n")
   expect ledger.divisions.keys() == ["West", "East"]
-  expect ledger.divisions["West"]
-    == Map.of_pairs([(1, Amounts { budget: 115_00, constant: 127_00, actual: 138_00 })])
+  expect ledger.divisions["West"] == Map.of_pairs([(1, in_cents(115_00, 127_00, 138_00))])
   expect ledger.rates_used.keys() == ["USD", "EUR"]
 }
 
 test "the divisions are consolidated account by account" {
   totals = ledger_of("A,sales,USD,1,2\nB,sales,USD,10,20\nB,costs,USD,3,4\n").consolidated()
-  expect totals == Map.of_pairs([
-    (1, Amounts { budget: 11_00, constant: 22_00, actual: 22_00 }),
-    (2, Amounts { budget: -3_00, constant: -4_00, actual: -4_00 }),
-  ])
+  expect totals
+    == Map.of_pairs([(1, in_cents(11_00, 22_00, 22_00)), (2, in_cents(-3_00, -4_00, -4_00))])
 }
 
 test "an amount that can't be placed or converted is refused" {
@@ -52,6 +50,17 @@ test "an amount that can't be placed or converted is refused" {
   }
 
   expect problem.line == 3 and problem.message.starts_with(start)
+}
+
+test "the converted amounts can come to 10 quintillion, whatever their signs, and no more" {
+  (account, amounts) = (each("sales", "costs"), each("0,8e15", "-8e15,0"))
+  var rows = ""
+  for division in 0..1250 { rows.add("{division},{account},USD,{amounts}\n") }
+  expect ledger_of(rows).divisions.size == 1250
+  expect ledger_of(rows + "A,sales,JPY,0,0.001\n") fails Problem {
+    line: 1252,
+    message: "the converted amounts so far come to more than 10 quintillion",
+  }
 }
 
 expect ledger_of("") fails Problem { line: none, message: "there are no amounts" }

@@ -1,5 +1,5 @@
 // A line of an income statement, with the lines that add up to it.
-import ./money { Amounts, Cents, Kind }
+import ./money { Amounts, Kind, Unrounded }
 
 // A remainder stands for several lines that there was no room to show.
 pub type Role = account | subtotal | remainder
@@ -12,7 +12,7 @@ pub type Line {
   pub readonly heading: Heading,
   pub readonly amounts: Amounts,
   // How much of the difference the accounts in this line explain, with nothing netted off.
-  pub readonly movement: Cents,
+  pub readonly movement: Unrounded,
   pub readonly parts: List<Line> = [],
   // The rows that it takes to show this line and everything under it.
   pub readonly row_count: Int = 1,

@@ -8,7 +8,8 @@ pub fn rounded(value: i128, step: i128) -> i128 {
   value / step + if 2 * (value % step).abs() >= step { value.sign() } else { 0 }
 }
 
-// What some entries do to profit, in cents. `constant` is the actual amount at the planned rate.
+// What some entries do to profit, in units of 10^-15. `constant` is the actual amount at the
+// planned rate.
 pub data Profit { budget: i128, constant: i128, actual: i128 }
 
 pub fn profit_of(company: Company, entries: [Entry]) -> Profit {
@@ -20,8 +21,8 @@ pub fn profit_of(company: Company, entries: [Entry]) -> Profit {
 }
 
 fn gain(company: Company, entry: Entry, amount: Int, rate: Int) -> i128 {
-  cents = rounded(i128(amount) * rate, 10.pow(3 + 12 - 2))
-  if company.accounts[entry.account].kind == :income { cents } else { -cents }
+  worth = i128(amount) * rate
+  if company.accounts[entry.account].kind == :income { worth } else { -worth }
 }
 
 // How much of the difference some entries explain. They're netted only within each account.
@@ -172,10 +173,11 @@ pub fn rows_of(company: Company, limit: Int) -> List<Row> {
 }
 
 pub fn Profit.in_steps_of(self, cents: Int) -> Profit {
+  step = i128(cents) * 10.pow(15 - 2)
   Profit {
-    budget: rounded(@budget, cents),
-    constant: rounded(@constant, cents),
-    actual: rounded(@actual, cents),
+    budget: rounded(@budget, step),
+    constant: rounded(@constant, step),
+    actual: rounded(@actual, step),
   }
 }
 

@@ -1,7 +1,10 @@
 // Converts local amounts to the reporting currency.
 
-// Hundredths of the reporting currency. A converted amount needs at most 84 bits, so adding up a
-// file of them can't overflow.
+// An amount in the reporting currency, with all 15 places of a Local times a Rate. Nothing is
+// rounded until it's on a row, or what rounding left over could give a subtotal the wrong sign.
+pub type Unrounded = i128
+
+// Hundredths of the reporting currency, which are the finest that the page shows.
 pub type Cents = i128
 
 // An amount in a division's own currency. Some currencies, such as the dinar, have three places.
@@ -20,9 +23,9 @@ pub type Kind = income | expense
 // What an account adds to profit, so a cost is negative here. Differences are never stored or
 // rounded by themselves. They're the gaps between these three, which is why they always add up.
 pub data Amounts {
-  budget: Cents = 0,    // the budget, at the planned rate
-  constant: Cents = 0,  // the actual amount, at the planned rate
-  actual: Cents = 0,    // the actual amount, at the actual rate
+  budget: Unrounded = 0,    // the budget, at the planned rate
+  constant: Unrounded = 0,  // the actual amount, at the planned rate
+  actual: Unrounded = 0,    // the actual amount, at the actual rate
 }
 
 // Names one of the three, so that a claim about sums can be stated once for all of them.
@@ -44,41 +47,47 @@ pub fn Amounts.plus(self, other: Amounts) -> Amounts {
   }
 }
 
+// The largest of the three, whatever its sign.
+pub fn Amounts.largest(self) -> Unrounded {
+  max(@budget.abs(), max(@constant.abs(), @actual.abs()))
+}
+
 // Rounds to the nearest whole number, with halves away from zero, so that a cost and an income of
 // the same size round alike.
 pub fn divide_rounded(value: i128, divisor: i128) -> i128 {
   require divisor > 0
-  claim -divisor <= 2 * (result * divisor - value) <= divisor
+  claim rounds_to(value, result, divisor)
 
   size = (value.abs() + divisor / 2) / divisor
   if value < 0 { -size } else { size }
 }
 
-// A Local times a Rate has 15 places, of which cents keep 2.
-const product_units_per_cent = 10_000_000_000_000
-
-fn to_cents(amount: Local, rate: Rate) -> Cents {
-  divide_rounded(i128(amount.units) * rate.units, product_units_per_cent)
+pub spec fn rounds_to(value: Int, count: Int, step: Int) -> Bool {
+  twice_the_error = 2 * (count * step - value)
+  if value < 0 { -step <= twice_the_error < step } else { -step < twice_the_error <= step }
 }
 
-spec fn is_nearest_cent(cents: Int, kind: Kind, amount: Local, rate: Rate) -> Bool {
-  exact = if kind == :income { amount.units * rate.units } else { -amount.units * rate.units }
-  -5_000_000_000_000 <= cents * 10_000_000_000_000 - exact <= 5_000_000_000_000
+spec fn is_worth(profit: Int, kind: Kind, amount: Local, rate: Rate) -> Bool {
+  profit == if kind == :income { amount.units * rate.units } else { -amount.units * rate.units }
 }
 
 // Converts one account's budget and actual amount, where a cost is written as a positive number.
 pub fn convert(kind: Kind, budget: Local, actual: Local, rates: Rates) -> Amounts {
   claim never panics
-  claim is_nearest_cent(result.budget, kind, budget, rates.planned)
-  claim is_nearest_cent(result.constant, kind, actual, rates.planned)
-  claim is_nearest_cent(result.actual, kind, actual, rates.actual)
+  claim is_worth(result.budget, kind, budget, rates.planned)
+  claim is_worth(result.constant, kind, actual, rates.planned)
+  claim is_worth(result.actual, kind, actual, rates.actual)
 
-  sign = if kind == :income { 1 } else { -1 }
   Amounts {
-    budget: sign * to_cents(budget, rates.planned),
-    constant: sign * to_cents(actual, rates.planned),
-    actual: sign * to_cents(actual, rates.actual),
+    budget: worth(kind, budget, rates.planned),
+    constant: worth(kind, actual, rates.planned),
+    actual: worth(kind, actual, rates.actual),
   }
+}
+
+fn worth(kind: Kind, amount: Local, rate: Rate) -> Unrounded {
+  product = i128(amount.units) * rate.units
+  if kind == :income { product } else { -product }
 }
 
 // A subtotal is the same however its money is spread over entries. So amounts that cancel out in

@@ -95,7 +95,7 @@ test "a percentage comes from the unrounded amounts, or is withheld" (
   for at, row in page.rows {
     profit = expected[at].profit
     shown = (row.percent.words(), row.percent.attribute("fill"))
-    if profit.budget == 0 or profit.budget * profit.actual < 0 {
+    if profit.budget == 0 or profit.budget.sign() * profit.actual.sign() < 0 {
       expect shown == ("n/m", gray)
     } else {
       tenths = model.rounded(1000 * profit.total(), profit.budget.abs())
@@ -150,7 +150,7 @@ test "every entry is in one innermost row of its division, and in one of the com
   var in_divisions = List<Entry>(), in_company = List<Entry>()
   for at, row in page.rows {
     entries = entries_named(company, page, row)
-    profit = model.profit_of(company, entries)
+    profit = model.profit_of(company, entries).in_steps_of(1)
     expect row.figures[..2].map(each => i128(each.figure().abs()))
       == [profit.budget.abs(), profit.actual.abs()]
 
@@ -240,7 +240,7 @@ test "all the divisions' bars and both axes are to scale, and colored by profit"
   expect amounts.any(point => point.0 == 0) and differences.any(point => point.0 == 0)
 
   for at, row in page.rows {
-    line = expected[at]
+    line = model.Row { ..expected[at], profit: expected[at].profit.in_steps_of(1) }
     (operating, currency) = (line.profit.operating(), line.profit.currency())
     amounts.append(ends(row.bars[0], 0, line.signed(line.profit.actual)))
     amounts.push((line.signed(line.profit.budget), row.bars[1].number("x") + 1.0))

@@ -1,6 +1,7 @@
 // A small company for the tests to share.
 import ./accounts
 import ./ledger
+import ./money { Amounts, Cents, Unrounded }
 import ./statements { Statement }
 
 pub const accounts_csv = """
@@ -21,6 +22,12 @@ pub const accounts_csv = """
 pub const rates_csv = "currency,planned,actual\nEUR,1.25,1.5\nGBP,2,1.75\n"
 
 pub const amounts_header = "division,account,currency,budget,actual\n"
+
+pub fn cents(count: Cents) -> Unrounded { count * 10_000_000_000_000 }
+
+pub fn in_cents(budget: Cents, constant: Cents, actual: Cents) -> Amounts {
+  Amounts { budget: cents(budget), constant: cents(constant), actual: cents(actual) }
+}
 
 pub fn statements_of(rows: Str) -> List<Statement> {
   chart = accounts.parse(accounts_csv)

@@ -1,6 +1,6 @@
 // Turns the folded statements into the rows that are printed, from top to bottom.
 import ./lines { Heading, Line }
-import ./money
+import ./money { Unrounded }
 import ./statements { Statement }
 import ./variance { Figures, Unit }
 
@@ -8,8 +8,9 @@ pub data Row {
   heading: Heading,
   depth: Int,
   is_open: Bool,     // whether the rows above it are its parts
-  exact: Figures,    // in cents, for bars and percentages
+  exact: Figures,    // in cents, for bars and tooltips
   rounded: Figures,  // in the sheet's unit
+  percent_in_tenths: i128?,
 }
 
 // One statement. Its last row is the bottom line.
@@ -28,6 +29,7 @@ spec fn are_rows_for(rows: [Row], lines: [Line], unit: Unit) -> Bool {
     rows[at].heading == line.heading
       and rows[at].exact.shows(line.amounts, line.heading.kind, :exact)
       and rows[at].rounded.shows(line.amounts, line.heading.kind, unit)
+      and variance.is_percent_for(rows[at].percent_in_tenths, line.amounts, line.heading.kind)
   }
 }
 
@@ -50,14 +52,14 @@ pub fn Sheet.of(page: [Statement], unit: Unit?) -> Sheet {
 
 pub fn Sheet.rows(self) -> List<Row> { @sections.flat_map(section => section.rows) }
 
-fn largest_amount(line: Line) -> i128 {
+fn largest_amount(line: Line) -> Unrounded {
   own = max(line.amounts.budget.abs(), line.amounts.actual.abs())
   max(own, line.parts.map(largest_amount).max() else 0)
 }
 
-fn unit_for(largest_cents: i128) -> Unit {
+fn unit_for(largest: Unrounded) -> Unit {
   [Unit.ones, Unit.thousands].first_where(unit => {
-    money.divide_rounded(largest_cents, unit.in_cents) < 10_000_000
+    money.divide_rounded(largest, unit.in_unrounded) < 10_000_000
   }) else :millions
 }
 
@@ -79,6 +81,7 @@ fn rows_of(line: Line, depth: Int, unit: Unit) -> List<Row> {
     is_open: not line.parts.is_empty(),
     exact: Figures.of(line.amounts, line.heading.kind, :exact),
     rounded: Figures.of(line.amounts, line.heading.kind, unit),
+    percent_in_tenths: variance.percent_in_tenths(line.amounts, line.heading.kind),
   })
 
   rows

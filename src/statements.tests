@@ -1,12 +1,12 @@
 import ./companies { Company, Recipe }
 import ./model
 import ./money { Amounts }
-import ./samples { statements_of }
+import ./samples { cents, in_cents, statements_of }
 
 test "one division has one statement, with just the accounts that it uses" {
   [only] = statements_of("North,rent,USD,30,40\nNorth,goods,USD,100,90\n") else panic("one")
   expect only.title == "North"
-  expect only.bottom_line.amounts == Amounts { budget: 70_00, constant: 50_00, actual: 50_00 }
+  expect only.bottom_line.amounts == in_cents(70_00, 50_00, 50_00)
   expect only.bottom_line.parts.map(part => part.heading.name) == ["Revenue", "Costs"]
   expect only.bottom_line.row_count == 5
 }
@@ -14,7 +14,7 @@ test "one division has one statement, with just the accounts that it uses" {
 test "several divisions follow the whole company" {
   all = statements_of("North,goods,USD,100,90\nSouth,goods,EUR,100,120\n")
   expect all.map(statement => statement.title) == ["All divisions", "North", "South"]
-  expect all[0].bottom_line.amounts == Amounts { budget: 225_00, constant: 240_00, actual: 270_00 }
+  expect all[0].bottom_line.amounts == in_cents(225_00, 240_00, 270_00)
 }
 
 test "differences that cancel out still count as movement" {
@@ -22,7 +22,7 @@ test "differences that cancel out still count as movement" {
     "North,goods,EUR,120,100\nNorth,wages,USD,9,8\nNorth,rent,USD,1,2\n"
   )[0].bottom_line
   expect line.amounts.actual == line.amounts.budget
-  expect line.movement == 25_00 + 25_00 + 1_00 + 1_00
+  expect line.movement == cents(25_00 + 25_00 + 1_00 + 1_00)
 }
 
 fn expect_same(company: Company, line: Line, expected: model.Line) {

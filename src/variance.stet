@@ -1,12 +1,12 @@
 // The numbers that a row shows, and whether they're good news.
-import ./money { Amounts, Cents, Kind, Local, Rates }
+import ./money { Amounts, Kind, Local, Rates, Unrounded }
 
 // What figures are rounded to when they're printed.
-pub table Unit | in_cents: Int {
-  exact        | 1
-  ones         | 100
-  thousands    | 100_000
-  millions     | 100_000_000
+pub table Unit | in_cents: Int | in_unrounded: Unrounded {
+  exact        | 1             | 10_000_000_000_000
+  ones         | 100           | 1_000_000_000_000_000
+  thousands    | 100_000       | 1_000_000_000_000_000_000
+  millions     | 100_000_000   | 1_000_000_000_000_000_000_000
 }
 
 // A row's numbers as an accountant writes them: a cost is positive, and so is spending too much.
@@ -21,8 +21,8 @@ pub type Figures {
   claim @operating + @currency == @difference
   claim @actual - @budget == @difference
 
-fn in_unit(profit: Cents, kind: Kind, unit: Unit) -> i128 {
-  money.divide_rounded(if kind == :income { profit } else { -profit }, unit.in_cents)
+fn in_unit(profit: Unrounded, kind: Kind, unit: Unit) -> i128 {
+  money.divide_rounded(if kind == :income { profit } else { -profit }, unit.in_unrounded)
 }
 
 // The three amounts are rounded first and subtracted afterward. Rounding each difference by itself
@@ -52,7 +52,7 @@ pub spec fn Figures.shows(self, amounts: Amounts, kind: Kind, unit: Unit) -> Boo
 
 spec fn is_nearest(figure: Int, profit: Int, kind: Kind, unit: Unit) -> Bool {
   exact = if kind == :income { profit } else { -profit }
-  -unit.in_cents <= 2 * (figure * unit.in_cents - exact) <= unit.in_cents
+  money.rounds_to(exact, figure, unit.in_unrounded)
 }
 
 pub type Effect = favorable | unfavorable | neutral
@@ -65,14 +65,24 @@ pub fn Figures.effect(self, change: i128) -> Effect {
 
 // The difference in tenths of a percent of the budget's size, so it has the difference's sign even
 // when the budget is a loss. It's none when a percentage would mislead.
-pub fn Figures.percent_in_tenths(self) -> i128? {
-  claim (result is none) == (@budget == 0 or @budget * @actual < 0)
-  claim if result is some(tenths) {
-    2 * (tenths * @budget.abs() - 1000 * @difference).abs() <= @budget.abs()
-  }
+pub fn percent_in_tenths(amounts: Amounts, kind: Kind) -> i128? {
+  claim is_percent_for(result, amounts, kind)
 
-  if @budget == 0 or @budget.sign() == -@actual.sign() { return none }
-  money.divide_rounded(1000 * @difference, @budget.abs())
+  if amounts.budget == 0 or amounts.budget.sign() == -amounts.actual.sign() { return none }
+  gain = amounts.actual - amounts.budget
+  money.divide_rounded(1000 * if kind == :income { gain } else { -gain }, amounts.budget.abs())
+}
+
+pub spec fn is_percent_for(percent: i128?, amounts: Amounts, kind: Kind) -> Bool {
+  budget = if kind == :income { amounts.budget } else { -amounts.budget }
+  actual = if kind == :income { amounts.actual } else { -amounts.actual }
+  is_withheld = budget == 0 or budget * actual < 0
+  size = max(budget, -budget)
+  match percent {
+    some(tenths) =>
+      not is_withheld and -size <= 2 * (tenths * size - 1000 * (actual - budget)) <= size
+    none => is_withheld
+  }
 }
 
 // Whether an effect is what a change in profit deserves. Only rounding may make it neutral.
@@ -80,7 +90,7 @@ spec fn follows_profit(effect: Effect, before: Int, after: Int, unit: Unit) -> B
   match effect {
     :favorable => after > before
     :unfavorable => after < before
-    :neutral => -unit.in_cents < after - before < unit.in_cents
+    :neutral => -unit.in_unrounded < after - before < unit.in_unrounded
   }
 }
 
@@ -106,6 +116,8 @@ pub proof fn higher_costs_are_never_good_news(
   claim if actual.units * rates.actual.units >= budget.units * rates.planned.units {
     row.effect(row.difference) != :favorable
   }
+
+  effects_follow_profit(money.convert(:expense, budget, actual, rates), shown_as, unit)
 }
 
 pub proof fn rates_and_performance_stay_apart(

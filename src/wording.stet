@@ -1,5 +1,5 @@
 // How figures are written on the page.
-import ./variance { Figures, Unit }
+import ./variance { Unit }
 
 // What stands in for a percentage that's withheld.
 pub const not_meaningful = "n/m"
@@ -14,8 +14,8 @@ pub fn change(figure: i128, unit: Unit) -> Text {
   "{if figure > 0 { "+" } else { "" }}{amount(figure, unit)}"
 }
 
-pub fn percent(figures: Figures) -> Text {
-  tenths = figures.percent_in_tenths() else return not_meaningful
+pub fn percent(in_tenths: i128?) -> Text {
+  tenths = in_tenths else return not_meaningful
   if tenths >= 10_000 { return ">+999%" }
   if tenths <= -10_000 { return "<−999%" }
   sign = if tenths > 0 { "+" } else if tenths < 0 { "−" } else { "" }

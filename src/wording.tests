@@ -18,6 +18,6 @@ test "a percentage has one decimal place, and a huge one isn't spelled out" {
     (5, -5, "n/m"),
   )
 
-  figures = Figures.of(Amounts { budget, constant: actual, actual }, :income, :exact)
-  expect percent(figures) == expected
+  amounts = Amounts { budget, constant: actual, actual }
+  expect percent(variance.percent_in_tenths(amounts, :income)) == expected
 }

@@ -24,8 +24,8 @@ draw --rows 1000
 test "$(rows)" -ge 999
 test "$(rows)" -le 1000
 
-# The deepest tree, fully open, with the largest amounts at the largest rate.
-printf 'currency,planned,actual\nXXX,0.000000000001,9223372.036854775807\n' > rates.csv
+# The deepest tree, fully open, with the largest amounts at a rate that takes them to the limit.
+printf 'currency,planned,actual\nXXX,0.000000000001,542.101086242752\n' > rates.csv
 awk 'BEGIN {
   print "account,name,parent,kind\n0,,,income"
   for (level = 1; level < 1000; level++) print level ",," level - 1 ",expense"
@@ -37,4 +37,11 @@ B,999,XXX,-9223372036854775.808,-9223372036854775.808
 END
 draw --rows 9223372036854775807 --unit exact
 test "$(rows)" -eq 3000
-grep -q '>170,141,183,460,469,231,713,240.56<' page.svg
+grep -q '>9,999,999,999,999,995,996.99<' page.svg
+
+# At the largest rate they're refused, and don't overflow.
+printf 'currency,planned,actual\nXXX,0.000000000001,9223372.036854775807\n' > rates.csv
+status=0
+draw 2> error.txt || status=$?
+test "$status" -eq 1
+grep -q 'line 2: the converted amounts so far come to more than 10 quintillion' error.txt
