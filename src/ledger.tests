@@ -20,6 +20,12 @@ test "an account's currencies are converted and added up" {
   expect ledger.rates_used.keys() == ["USD", "EUR"]
 }
 
+test "names that look the same are one division, under the first spelling" {
+  other = each("Sa\u{303}o Paulo", "São\u{a0}Paulo", "São  Paulo", "\u{feff}São Paulo")
+  ledger = ledger_of("São Paulo,sales,USD,1,2\n{other},costs,USD,3,4\n")
+  expect ledger.divisions.keys() == ["São Paulo"]
+}
+
 test "the divisions are consolidated account by account" {
   totals = ledger_of("A,sales,USD,1,2\nB,sales,USD,10,20\nB,costs,USD,3,4\n").consolidated()
   expect totals
@@ -35,6 +41,8 @@ test "an amount that can't be placed or converted is refused" {
     ("A,sales,USD,2,2", "line 2 already has this division, account and currency"),
     ("A\u{a0},sales,USD,1,1", "line 2 already has this division, account and currency"),
     ("\u{3000}A, sales ,USD,1,1", "line 2 already has this division, account and currency"),
+    ("A\u{200b},sales,USD,1,1", "line 2 already has this division, account and currency"),
+    ("All divisions,sales,USD,1,1", "'All divisions' is the page's name for the whole company"),
     ("A,costs,USD,1,000,1", "a row has a different number of cells than the header"),
     ("A,costs,USD,1,", "the actual column is empty"),
     ("A,costs,USD,\"1,000\",1", "the budget amount has to be a number"),
