@@ -1,4 +1,6 @@
+import random { Rng }
 import ./companies { Company, Recipe }
+import ./input { Problem }
 import ./model
 import ./money { Amounts }
 import ./samples { cents, in_cents, statements_of }
@@ -45,5 +47,52 @@ test "every line of every statement is the sum of its own entries" (recipe: Reci
   expect built.map(each => each.title) == expected.map(each => each.title)
   for at, statement in built {
     expect_same(company, statement.bottom_line, expected[at].bottom_line)
+  }
+}
+
+const spaces: List<Text> = [" ", "  ", "\t", "\u{a0}", "\u{202f}", " \u{3000}"]
+const invisibles: List<Text> = ["\u{ad}", "\u{200b}", "\u{200e}", "\u{2060}", "\u{feff}"]
+
+// The name in other characters, which a reader would take for the same ones.
+fn respelled(edit rng: Rng, name: Str) -> Text {
+  var spelling = ""
+  for letter in name.chars {
+    if rng.chance(0.1) { spelling.add(invisibles[rng.below(invisibles.size)]) }
+    match letter {
+      ' ' => spelling.add(spaces[rng.below(spaces.size)])
+      'é' if rng.chance(0.5) => spelling.add("e\u{301}")
+      else => spelling.push_char(letter)
+    }
+  }
+
+  spelling
+}
+
+test "how a division's name is encoded changes no statement" (recipe: Recipe) {
+  plain = Company.of(recipe)
+  var rng = random.new(recipe.seed), mixed = copy plain
+  for edit entry in mixed.entries {
+    entry.division = respelled(edit rng, "Région {entry.division}")
+  }
+
+  expect mixed.statements().map(each => each.bottom_line)
+    == plain.statements().map(each => each.bottom_line)
+}
+
+test "no division can pass for the company, unless it's the only one" (recipe: Recipe) {
+  var company = Company.of(recipe), rng = random.new(recipe.seed)
+  before = company.statements()
+  renamed = company.entries[rng.below(company.entries.size)].division
+  line =
+    2 + (company.entries.find_where(entry => entry.division == renamed) else panic("it's used"))
+  name = each("All divisions", "All Divisions", "ALL DIVISIONS")
+  for edit entry in company.entries {
+    if entry.division == renamed { entry.division = respelled(edit rng, name) }
+  }
+
+  if before.size == 1 {
+    expect company.statements().map(each => each.bottom_line) == [before[0].bottom_line]
+  } else {
+    expect company.statements() fails Problem { line, .. }
   }
 }
