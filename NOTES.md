@@ -41,6 +41,9 @@
 - An account that a division has no entry for is left out of that division's statement.
 - The page is as tall as its rows and as wide as its figures. Long names and notes are cut short.
 - Accounts, divisions and currencies are matched exactly, apart from spaces of any kind around them.
+  Divisions also match if they differ only in how a space or an accent is encoded, or in invisible
+  characters. The first spelling is shown.
+- A division that's named "All divisions", in any case, is refused unless it's the only one.
 - A blank amount is refused, as is a second entry for the same division, account and currency.
 - Amounts can have 3 decimal places and reach about 9 quadrillion. Rates can have 12 and reach about
   9 million. Converted, the entries can come to 10 quintillion in all, ignoring signs. The tree can

@@ -1,5 +1,6 @@
 // Reads the exchange rates and the local amounts, and converts each division's accounts.
 import ./accounts { Chart }
+import ./divisions { Roster }
 import ./input { Record }
 import ./money { Amounts, Basis, Local, Rate, RateNumber, Rates, Unrounded }
 
@@ -82,11 +83,11 @@ pub fn parse_amounts(text: Str, chart: Chart, rates_by_currency: Map<Text, Rates
   }
 
   var ledger = Ledger {}, first_lines = Map<(Text, Size, Text), Int>()
-  var turnover: Unrounded = 0
+  var roster = Roster.new(), turnover: Unrounded = 0
   input.each_record(text, ["division", "account", "currency", "budget", "actual"], record => {
     invariant ledger.uses_only_leaves(chart)
 
-    division = record.required("division")
+    division = roster.name_for(record.required("division"), record.line)
     account = account_in(record, chart)
     currency = record.required("currency")
     rates = rates_by_currency.get(currency)
@@ -110,6 +111,7 @@ pub fn parse_amounts(text: Str, chart: Chart, rates_by_currency: Map<Text, Rates
   })
 
   if ledger.divisions.is_empty() { fail input.Problem { message: "there are no amounts" } }
+  roster.refuse_totals()
   ledger
 }
 

@@ -1,5 +1,6 @@
 // Rolls the balances up the account tree, into an income statement for each division.
 import ./accounts { Chart }
+import ./divisions { company_title }
 import ./ledger { Balances, Ledger, balance_in, is_on_leaves, sum_of }
 import ./lines { Heading, Line }
 import ./money { Basis }
@@ -64,7 +65,7 @@ pub fn build(chart: Chart, ledger: Ledger) -> List<Statement> {
   var statements = List<Statement>()
   if has_several {
     place = Place { position: 0, count }
-    statements.push(statement_for("All divisions", chart, ledger.consolidated(), place))
+    statements.push(statement_for(company_title, chart, ledger.consolidated(), place))
   }
 
   for done, division in ledger.divisions.entry_list() {
