@@ -19,6 +19,12 @@ test "the summary is about the whole company" {
   expect summary(Sheet.of(statements_of(rows), none), "USD") == expected
 }
 
+test "a difference that rounds away isn't called on budget" {
+  rows = "A,goods,USD,12000400000,12000000000\nA,rent,USD,12000000000,12000400000\n"
+  expect summary(Sheet.of(statements_of(rows), none), "USD")
+    == "Profit is less than 1 below budget: 0 from operations and 0 from currency, in USD millions."
+}
+
 test "the rates that moved are listed" {
   var rates = Map<Text, Rates>()
   rates["USD"] = Rates { planned: 1, actual: 1 }
