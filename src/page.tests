@@ -4,6 +4,7 @@ import ./companies { Company, Entry, Limit, Recipe }
 import ./folding
 import ./model
 import ./reader { Element, Page }
+import ./samples
 
 const teal = "#0b7f74"
 const red = "#cf3f1e"
@@ -198,6 +199,18 @@ test "the summary is about all of the entries" (recipe: Recipe, limit: Limit, un
       + "{written(sign * profit.operating(), unit, "+")} from operations and "
       + "{written(sign * profit.currency(), unit, "+")} from currency, in {unit_name}."
   expect page.texts().any(heading => heading.words() == unit_name)
+}
+
+test "the summary is on the right side of the budget, in any unit" (recipe: Recipe, unit: Unit) {
+  company = Company.of(recipe)
+  gain = model.profit_of(company, company.entries).total()
+  is_above = (gain > 0) == (company.accounts[0].kind == :income)
+  summary = page_of(company, :tight(3), unit).summary()
+  if summary.contains(" on budget") {
+    expect gain.abs() < samples.cents(1)
+  } else {
+    expect gain != 0 and summary.contains(if is_above { " above budget" } else { " below budget" })
+  }
 }
 
 // ## Bars
