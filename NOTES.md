@@ -31,7 +31,8 @@
 - A difference points the way of its number: overspending is positive, goes right, and is red.
 - Each part of a difference has its own color. If they pull apart, a diamond marks the total.
 - The automatic unit is the finest that keeps amounts to seven digits, from ones up to millions.
-- The summary uses the rounded figures, so it says "on budget" when the printed difference is 0.
+- The summary uses the rounded figures, but says "on budget" only if that's so to the cent. Any other
+  difference that prints as 0 is "less than 1" above or below.
 - Axis labels count in the page's unit, so `2M` on a page in thousands is two billion.
 - Every division gets a row before any account does. If they don't all fit, those that explain least
   share the last row. With one division, there's no separate statement for the company.

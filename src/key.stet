@@ -1,8 +1,9 @@
 // The words around the table: what it comes to, and how to read it.
 import markup
 import ./money { Rates }
-import ./sheet { Sheet }
+import ./sheet { Row, Sheet }
 import ./svg { Area, Color, Font }
+import ./variance { Unit }
 import ./wording
 
 // The whole company's result, in a sentence.
@@ -10,14 +11,24 @@ pub fn summary(sheet: Sheet, currency: Str) -> Text {
   bottom_line = sheet.sections[0].rows.last() else panic("a section ends with its bottom line")
   row = bottom_line.rounded
   unit = sheet.unit
-  standing = if row.difference == 0 {
-    "on budget"
-  } else {
-    "{wording.amount(row.difference.abs(), unit)} {if row.difference > 0 { "above" } else { "below" }} budget"
+  "{bottom_line.heading.name} is {standing(bottom_line, unit)}: "
+    + "{wording.change(row.operating, unit)} from operations "
+    + "and {wording.change(row.currency, unit)} from currency, in {wording.unit_name(currency, unit)}."
+}
+
+// A difference that's printed as 0 can still be most of a million.
+fn standing(row: Row, unit: Unit) -> Text {
+  printed = row.rounded.difference
+  if printed != 0 {
+    return "{wording.amount(printed.abs(), unit)} {side(printed)} budget"
   }
 
-  "{bottom_line.heading.name} is {standing}: {wording.change(row.operating, unit)} from operations "
-    + "and {wording.change(row.currency, unit)} from currency, in {wording.unit_name(currency, unit)}."
+  if row.exact.difference == 0 { return "on budget" }
+  "less than 1 {side(row.exact.difference)} budget"
+}
+
+fn side(difference: i128) -> Str {
+  if difference > 0 { "above" } else { "below" }
 }
 
 type Swatch = solid(Color) | hatched | budget_marker | diamond

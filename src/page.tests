@@ -185,10 +185,14 @@ test "the summary is about all of the entries" (recipe: Recipe, limit: Limit, un
   company = Company.of(recipe)
   bottom_line = company.accounts[0]
   sign = if bottom_line.kind == :income { 1 } else { -1 }
-  profit = model.profit_of(company, company.entries).in_steps_of(cents_in(unit))
-  standing = match Int(sign * profit.total().sign()) {
-    0 => "on"
-    1 => "{written(profit.total().abs(), unit)} above"
+  unrounded = model.profit_of(company, company.entries)
+  profit = unrounded.in_steps_of(cents_in(unit))
+  cents = unrounded.in_steps_of(1).total()
+  standing = match (Int(sign * profit.total().sign()), Int(sign * cents.sign())) {
+    (0, 0) => "on"
+    (0, 1) => "less than 1 above"
+    (0, _) => "less than 1 below"
+    (1, _) => "{written(profit.total().abs(), unit)} above"
     else => "{written(profit.total().abs(), unit)} below"
   }
 
