@@ -18,6 +18,15 @@ test "a spreadsheet's export is read" {
   expect chart.find("p") == 0
 }
 
+test "extra columns are ignored, even if two have one name or a row has nothing else" {
+  text = each(
+    "account,note,name,Note,parent,kind\np,x,P,y,,income\n",
+    "account,name,parent,kind,note\np,P,,income,\n,,,,checked by Ann\n",
+  )
+
+  expect parse(text).accounts == [Account { name: "P", kind: :income }]
+}
+
 test "a row that doesn't fit in the tree is refused" {
   (row, message) = each(
     (",A,p,income", "the account column is empty"),
