@@ -45,6 +45,7 @@
   Divisions also match if they differ only in how a space or an accent is encoded, or in invisible
   characters. The first spelling is shown.
 - A division that's named "All divisions", in any case, is refused unless it's the only one.
+- A row is skipped if all but its extra columns are blank.
 - A blank amount is refused, as is a second entry for the same division, account and currency.
 - Amounts can have 3 decimal places and reach about 9 quadrillion. Rates can have 12 and reach about
   9 million. Converted, the entries can come to 10 quintillion in all, ignoring signs. The tree can

@@ -12,17 +12,28 @@ pub type Record { pub readonly line: Int, columns: [Str], cells: List<Text> }
 // Passes on each row of `text`. The file may have its columns in any order, and others as well.
 pub fn each_record(text: Str, columns: [Str], handle: fn(Record) fails Problem) {
   {
-    var reader = csv.named_reader(text, ',')
-    reader.rename_columns(name => unicode.trim(name).lower_ascii())
+    // A `named_reader` would refuse two of the other columns for having the same name.
+    var reader = csv.reader(text, ',')
+    _ = reader.next()
+    names = reader.row.map(name => unicode.trim(name).lower_ascii())
     positions = columns.map(column => {
-      reader.names.find_where(name => name == column)
+      if names.count(name => name == column) > 1 {
+        fail csv.ParseError { line: reader.line, kind: :duplicate_column }
+      }
+
+      names.find_where(name => name == column)
         else fail Problem { message: "the first row has to name the columns {columns.join(",")}" }
     })
 
     while reader.next() {
-      // A spreadsheet exports an empty row as a row of commas.
-      if reader.row.all(cell => unicode.trim(cell).is_empty()) { continue }
+      if reader.row.size != names.size {
+        fail csv.ParseError { line: reader.line, kind: :wrong_cell_count }
+      }
+
       cells = positions.map(at => Text(unicode.trim(reader.row[at])))
+
+      // A spreadsheet exports an empty row as a row of commas.
+      if cells.all(cell => cell.is_empty()) { continue }
       handle(Record { line: reader.line, columns, cells })
     }
   } catch csv.ParseError(e) {
