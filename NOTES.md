@@ -9,6 +9,20 @@
   would be too small to see. Each of the two bar columns has one labeled scale for all divisions.
 - **What "explains most of the difference"?** The size of an account's operating difference plus the
   size of its currency difference, so that two large effects can't hide by canceling out.
+- **May a rounded difference overstate a small one?** Taken as yes, so that the printed row adds up.
+  In millions, 1,499,999 against 1,500,001 prints as 1, 2 and +1, and the summary says "1 above
+  budget". Rounding the difference by itself would print 1, 2 and 0.
+- **Should columns add up to the cent with `--unit exact`?** Taken as no. Rounding each entry would
+  make them, but a subtotal that breaks even could then be a cent off, and get a percentage or a color.
+- **Do divisions or accounts come first on a full page?** Divisions do, so with about 60 of them the
+  default page shows no account at all. Some rows could be kept for the company's accounts.
+- **What does an axis label count in?** The page's unit, like every figure, so `2M` on a page in
+  thousands is two billion. A reader could take it for two million. It could be spelled out.
+- **May text be cut short on paper?** Taken as yes. Two divisions that share their first 25 or so
+  letters get the same title, and only the tooltip tells them apart. The footnote has room for about
+  eight exchange rates, and the rest aren't shown anywhere. Wrapping would make the page taller.
+- **Is every name in the division column a division?** Taken as yes, apart from "All divisions". So
+  "Europe" and "EUROPE" are two, and an export's "Total" rows double the company's figures.
 
 ## Rules that must always hold
 1. On every row, the operating and currency differences add up exactly to the total difference,
@@ -33,7 +47,6 @@
 - The automatic unit is the finest that keeps amounts to seven digits, from ones up to millions.
 - The summary uses the rounded figures, but says "on budget" only if that's so to the cent. Any other
   difference that prints as 0 is "less than 1" above or below.
-- Axis labels count in the page's unit, so `2M` on a page in thousands is two billion.
 - Every division gets a row before any account does. If they don't all fit, those that explain least
   share the last row. With one division, there's no separate statement for the company.
 - Between accounts that explain the same amount, the one that's higher in the tree is opened first.

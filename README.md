@@ -54,7 +54,7 @@ Proved, about a row's figures:
   has no currency difference. The actual rate has no effect on its operating difference, nor the
   budget on its currency difference.
 - A percentage is withheld exactly when the budget is zero or has the opposite sign to the actual.
-  Otherwise it's right to the nearest tenth.
+  Otherwise it's right to the nearest tenth. Both go by the unrounded amounts.
 
 Proved, about counting each amount once, before it's rounded to the page's unit:
 - Booking an entry adds it to its own division's account, and to no other. The company's amount for
@@ -73,10 +73,12 @@ Proved, about fitting the page:
   its siblings is below the cutoff too.
 
 Only tested:
-- How much a line explains, and that the cutoff is low enough to fill the page. Also how ties are
-  broken, which divisions share the last row, and the name and kind of a shared row.
+- That each account with entries has a line before folding, how much a line explains, and that the
+  cutoff is low enough to fill the page. Also how ties are broken, which divisions share the last
+  row, and the name and kind of a shared row.
 - Reading the files and refusing bad ones. That includes booking each row of the file once, with
-  its own rates and its account's kind, and giving each account the parent that the file names.
+  its own rates and its account's kind, telling the divisions apart by their names, and giving each
+  account the parent that the file names.
 - All that's drawn: the figures, colors, flags, percentages, tooltips and summary, and that the bars,
   markers, diamonds and axes are on scales that the divisions share.
 - Choosing the unit, fitting text, and saving the page all or nothing.
@@ -85,4 +87,5 @@ src/companies.tests generates companies with a ladder of profits or a random tre
 divisions, and amounts that need rounding. Their pages are read back, in every unit, and
 compared with src/model.tests, which works out each row from the entries alone.
 
-Sums are checked for overflow at run time. Half a million entries take about half a second and 220 MB.
+A file whose sums could overflow is refused, and each sum is also checked at run time.
+Half a million entries take about half a second and 220 MB.
