@@ -1,21 +1,6 @@
 # Notes
 
 ## Open questions about the spec
-- **"The opposite sign" of what?** Taken as the opposite of the actual amount, as when a planned
-  profit becomes a loss. An actual amount of zero has no sign, so it gets its 100%.
-- **Who gets the part of a difference that needs both a new amount and a new rate?** Currency does.
-  The operating difference is measured at the planned rate, as in constant-currency reporting.
-- **Does "one scale" also join the amounts and the differences?** Taken as no, since a 2% difference
-  would be too small to see. Each of the two bar columns has one labeled scale for all divisions.
-- **What "explains most of the difference"?** The size of an account's operating difference plus the
-  size of its currency difference, so that two large effects can't hide by canceling out.
-- **May a rounded difference overstate a small one?** Taken as yes, so that the printed row adds up.
-  In millions, 1,499,999 against 1,500,001 prints as 1, 2 and +1, and the summary says "1 above
-  budget". Rounding the difference by itself would print 1, 2 and 0.
-- **Should columns add up to the cent with `--unit exact`?** Taken as no. Rounding each entry would
-  make them, but a subtotal that breaks even could then be a cent off, and get a percentage or a color.
-- **Do divisions or accounts come first on a full page?** Divisions do, so with about 60 of them the
-  default page shows no account at all. Some rows could be kept for the company's accounts.
 - **What does an axis label count in?** The page's unit, like every figure, so `2M` on a page in
   thousands is two billion. A reader could take it for two million. It could be spelled out.
 - **May text be cut short on paper?** Taken as yes. Two divisions that share their first 25 or so
@@ -35,10 +20,17 @@
 7. The same amount has the same length in every division.
 
 ## Other rules that a user would notice
+- "The opposite sign" is the opposite of the actual amount's, as when a planned profit becomes a
+  loss. An actual amount of zero has no sign, so it gets its 100%.
+- The part of a difference that needs both a new amount and a new rate is a currency effect.
+- There are two scales, one for amounts and one for differences. All the divisions share each.
+- How much an account explains is the size of its operating difference plus the size of its currency
+  difference, so two large effects can't hide by canceling out.
 - Entries are converted and added up without rounding. Each row is then rounded, with halves away
   from zero.
 - A printed difference is the gap between rounded amounts, so it can be up to one unit from the exact
-  one, and a rounded column may not add up. That goes for `--unit exact` too, which rounds to cents.
+  one, and may overstate it. In millions, 1,499,999 against 1,500,001 prints as 1, 2 and +1.
+- A rounded column may not add up. That goes for `--unit exact` too, which rounds to cents.
 - Bars and tooltips are to the cent, whatever the unit. Percentages use unrounded amounts, so a
   budget that only prints as 0 has a percentage.
 - A percentage is of the budget's size, so it has the difference's sign. From 1,000% it reads `>+999%`.
@@ -47,8 +39,9 @@
 - The automatic unit is the finest that keeps amounts to seven digits, from ones up to millions.
 - The summary uses the rounded figures, but says "on budget" only if that's so to the cent. Any other
   difference that prints as 0 is "less than 1" above or below.
-- Every division gets a row before any account does. If they don't all fit, those that explain least
-  share the last row. With one division, there's no separate statement for the company.
+- Every division gets a row before any account does, even if that leaves no account on the page. If
+  they don't all fit, those that explain least share the last row. With one division, there's no
+  separate statement for the company.
 - Between accounts that explain the same amount, the one that's higher in the tree is opened first.
 - Folded siblings share a row after the others. A mix of income and costs is marked "net", and takes
   its subtotal's kind. A single account that's left over keeps its own row.
