@@ -104,6 +104,64 @@ test "a mistake in a file is reported with its line, and nothing is saved" with 
   })
 }
 
+// Draws a company that has only sales and costs, and saves it as page.svg.
+fn save_small_page(amounts: Str, rates: Str = "EUR,1.08,1.16\n") -> CommandResult {
+  write_file(
+    "accounts",
+    """
+      account,name,parent,kind
+      profit,Profit,,income
+      sales,Sales,profit,income
+      costs,Costs,profit,expense
+      """,
+  )
+  write_file("amounts", samples.amounts_header + amounts)
+  write_file("rates", "currency,planned,actual\n{rates}")
+  run_command("{command} -o page.svg")
+}
+
+fn small_page(amounts: Str, rates: Str = "EUR,1.08,1.16\n") -> Page {
+  expect save_small_page(amounts, rates) == CommandResult {}
+  Page.of(read_file("page.svg") else panic("it was saved"))
+}
+
+// Each statement's title, and its budgeted and actual profit.
+fn profits_on(page: Page) -> List<(Text, Int, Int)> {
+  page.rows.filter(row => row.account() == "Profit").map(row => {
+    (page.text(row.division()).words(), row.figures[0].figure(), row.figures[1].figure())
+  })
+}
+
+test "an export's total rows are refused at their first line" with scenarios {
+  (amounts, place) = each(
+    (
+      "East,sales,USD,100,110\nWest,sales,USD,200,190\nTotal,sales,USD,300,300\n",
+      "line 4: 'Total'",
+    ),
+    (
+      "GRAND TOTAL,sales,USD,100,110\nGRAND TOTAL,costs,USD,80,85\n"
+        + "East,sales,USD,100,110\nEast,costs,USD,80,85\n",
+      "line 2: 'GRAND TOTAL'",
+    ),
+  )
+
+  with_files(() => {
+    expect save_small_page(amounts) == CommandResult {
+      exit_code: 1,
+      stderr: "variance: amounts, {place} is an export's name for the whole company, "
+        + "which is added up from the divisions\n",
+    }
+
+    expect read_file("page.svg") is none
+  })
+}
+
+test "total rows are drawn if there are no others" with scenarios {
+  with_files(() => {
+    expect profits_on(small_page("Total,sales,USD,300,310\n")) == [("Total", 300, 310)]
+  })
+}
+
 test "a wrong command line is refused" with scenarios {
   (arguments, message) = each(
     ("accounts amounts rates", "--currency is needed"),
