@@ -1,4 +1,5 @@
 import random { Rng }
+import unicode
 import ./companies { Company, Recipe }
 import ./input { Problem }
 import ./model
@@ -79,20 +80,47 @@ test "how a division's name is encoded changes no statement" (recipe: Recipe) {
     == plain.statements().map(each => each.bottom_line)
 }
 
+// The name with any of its letters as capitals.
+fn recapitalized(edit rng: Rng, name: Str) -> Text {
+  share = [0.0, 0.5, 1.0][rng.below(3)]
+  var spelling = ""
+  for letter in name.chars {
+    spelling.add(
+      if rng.chance(share) { unicode.upper("{letter}") } else { unicode.lower("{letter}") }
+    )
+  }
+
+  spelling
+}
+
+// Gives one of the divisions this name, in any spelling, and returns the first line that has it.
+fn rename_a_division(edit company: Company, edit rng: Rng, name: Str) -> Int {
+  renamed = company.entries[rng.below(company.entries.size)].division
+  first = company.entries.find_where(entry => entry.division == renamed) else panic("it's used")
+  capitalized = recapitalized(edit rng, name)
+  for edit entry in company.entries {
+    if entry.division == renamed { entry.division = respelled(edit rng, capitalized) }
+  }
+
+  first + 2
+}
+
 test "no division can pass for the company, unless it's the only one" (recipe: Recipe) {
   var company = Company.of(recipe), rng = random.new(recipe.seed)
   before = company.statements()
-  renamed = company.entries[rng.below(company.entries.size)].division
-  line =
-    2 + (company.entries.find_where(entry => entry.division == renamed) else panic("it's used"))
-  name = each("All divisions", "All Divisions", "ALL DIVISIONS")
-  for edit entry in company.entries {
-    if entry.division == renamed { entry.division = respelled(edit rng, name) }
-  }
-
+  name = each("All divisions", "Total", "Totals", "Grand total")
+  line = rename_a_division(edit company, edit rng, name)
   if before.size == 1 {
     expect company.statements().map(each => each.bottom_line) == [before[0].bottom_line]
   } else {
     expect company.statements() fails Problem { line, .. }
   }
+}
+
+test "a name that's only like a total's is a division" (recipe: Recipe) {
+  var company = Company.of(recipe), rng = random.new(recipe.seed)
+  before = company.statements()
+  name = each("Total Care", "Europe total", "Subtotal", "Grand totals", "Grand", "Totál")
+  _ = rename_a_division(edit company, edit rng, name)
+  expect company.statements().map(each => each.bottom_line) == before.map(each => each.bottom_line)
 }
