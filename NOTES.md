@@ -6,8 +6,7 @@
 - **May text be cut short on paper?** Taken as yes. Two divisions that share their first 25 or so
   letters get the same title, and only the tooltip tells them apart. The footnote has room for about
   eight exchange rates, and the rest aren't shown anywhere. Wrapping would make the page taller.
-- **Is every name in the division column a division?** Taken as yes, apart from "All divisions". So
-  "Europe" and "EUROPE" are two, and an export's "Total" rows double the company's figures.
+- **Are "Europe" and "EUROPE" two divisions?** Taken as yes.
 
 ## Rules that must always hold
 1. On every row, the operating and currency differences add up exactly to the total difference,
@@ -50,7 +49,6 @@
 - Accounts, divisions and currencies are matched exactly, apart from spaces of any kind around them.
   Divisions also match if they differ only in how a space or an accent is encoded, or in invisible
   characters. The first spelling is shown.
-- A division that's named "All divisions", in any case, is refused unless it's the only one.
 - A row is skipped if all but its extra columns are blank.
 - A blank amount is refused, as is a second entry for the same division, account and currency.
 - Amounts can have 3 decimal places and reach about 9 quadrillion. Rates can have 12 and reach about

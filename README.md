@@ -35,6 +35,11 @@ They're UTF-8 CSV with a header row. Columns can be in any order, and extra ones
 - **Rates** have `currency,planned,actual`, and say what one unit is worth in the reporting currency,
   which needn't be listed.
 
+**Remove an export's totals and subtotals from the amounts first.** A division that's named "Total",
+"Totals", "Grand total" or "All divisions", in any capitals, is refused unless it's the only one.
+Subtotal rows under any other name, such as "Europe total", can't be recognized. They're drawn as a
+division, so the company's figures count their amounts twice.
+
 The operating difference is (actual − budget) × the planned rate. The currency difference is
 actual × (the actual rate − the planned rate).
 

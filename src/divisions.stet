@@ -5,6 +5,8 @@ import ./input { Problem }
 
 pub const company_title = "All divisions"
 
+const total_names: List<Text> = ["Total", "Totals", "Grand total"]
+
 // A division's name, as it's spelled on the first line that has it.
 data Division { name: Text, line: Int }
 
@@ -24,14 +26,16 @@ pub fn Roster.name_for(edit self, spelling: Str, line: Int) -> Text {
   division.name
 }
 
-// Beside other divisions, rows with the company's title are an export's own totals.
+// Beside other divisions, rows with a name for the whole company are an export's own totals.
 pub fn Roster.refuse_totals(self) {
   if @by_look.size == 1 { return }
   for look, division in @by_look {
-    if unicode.equals_no_case(look, company_title) {
+    is_title = unicode.equals_no_case(look, company_title)
+    if is_title or total_names.any(name => unicode.equals_no_case(look, name)) {
+      whose = if is_title { "the page's" } else { "an export's" }
       fail Problem {
         line: division.line,
-        message: "'{division.name}' is the page's name for the whole company, which is added up "
+        message: "'{division.name}' is {whose} name for the whole company, which is added up "
           + "from the divisions",
       }
     }
