@@ -36,6 +36,8 @@ test "an amount that can't be placed or converted is refused" {
   (row, start) = each(
     (",sales,USD,1,1", "the division column is empty"),
     ("A,rent,USD,1,1", "'rent' isn't in the account tree"),
+    ("A,Costs,USD,1,1", "'Costs' isn't in the account tree"),
+    ("A,costs,eur,1,1", "there's no exchange rate for 'eur'"),
     ("A,profit,USD,1,1", "'profit' is a subtotal"),
     ("A,costs,GBP,1,1", "there's no exchange rate for 'GBP'"),
     ("A,sales,USD,2,2", "line 2 already has this division, account and currency"),

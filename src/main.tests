@@ -162,6 +162,27 @@ test "total rows are drawn if there are no others" with scenarios {
   })
 }
 
+test "an entry that's repeated in other capitals is refused" with scenarios {
+  with_files(() => {
+    amounts = "Europe,sales,EUR,100,110\nEurope,costs,EUR,80,85\nEUROPE,sales,EUR,100,110\n"
+    expect save_small_page(amounts) == CommandResult {
+      exit_code: 1,
+      stderr: "variance: amounts, line 4: line 2 already has this division, account and currency\n",
+    }
+  })
+}
+
+test "names that differ only in capitals are one division, as first spelled" with scenarios {
+  with_files(() => {
+    drawn = small_page(
+      "Île-de-France,sales,USD,100,110\nTotal Care,sales,USD,40,50\nîle-de-france,costs,USD,80,85\n"
+    )
+
+    expect profits_on(drawn)
+      == [("All divisions", 60, 75), ("Île-de-France", 20, 25), ("Total Care", 40, 50)]
+  })
+}
+
 test "a wrong command line is refused" with scenarios {
   (arguments, message) = each(
     ("accounts amounts rates", "--currency is needed"),
