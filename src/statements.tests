@@ -1,6 +1,6 @@
 import random { Rng }
 import unicode
-import ./companies { Company, Recipe }
+import ./companies { Company, Entry, Recipe }
 import ./input { Problem }
 import ./model
 import ./money { Amounts }
@@ -91,6 +91,33 @@ fn recapitalized(edit rng: Rng, name: Str) -> Text {
   }
 
   spelling
+}
+
+// Some of these have a letter whose capital is two letters, or is shared with another letter.
+const regions: List<Text> = ["Région", "Île", "Gießen", "Σύρος", "Москва", "Aydın", "İzmir"]
+
+test "how a division's name is capitalized changes no statement, and hides no repeat" (
+  recipe: Recipe,
+) {
+  plain = Company.of(recipe)
+  var rng = random.new(recipe.seed), mixed = copy plain
+  region = regions[rng.below(regions.size)]
+  var first_spellings = Map<Text, Text>()
+  for edit entry in mixed.entries {
+    spelling = recapitalized(edit rng, "{region} {entry.division}")
+    _ = first_spellings.get_or_insert(entry.division, spelling)
+    entry.division = spelling
+  }
+
+  expect mixed.statements() == plain.statements().map(each => {
+    Statement { ..each, title: first_spellings.get(each.title) else each.title }
+  })
+
+  repeated = plain.entries[rng.below(plain.entries.size)]
+  division = respelled(edit rng, recapitalized(edit rng, "{region} {repeated.division}"))
+  mixed.entries.push(Entry { ..repeated, division })
+  line = mixed.entries.size + 1
+  expect mixed.statements() fails Problem { line, .. }
 }
 
 // Gives one of the divisions this name, in any spelling, and returns the first line that has it.
