@@ -6,7 +6,10 @@
 - **May text be cut short on paper?** Taken as yes. Two divisions that share their first 25 or so
   letters get the same title, and only the tooltip tells them apart. The footnote has room for about
   eight exchange rates, and the rest aren't shown anywhere. Wrapping would make the page taller.
-- **Are "Europe" and "EUROPE" two divisions?** Taken as yes.
+- **Are i and the Turkish ı one letter in a division's name?** Taken as yes, along with I and İ, since
+  "AYDIN" is the capitals of both "Aydın" and "Aydin". So "Kır" and "Kir" are one division too.
+- **Do capitals that drop their accents match?** Taken as no: "ILE-DE-FRANCE" and "Île-de-France" are
+  two divisions, and an entry under both is counted twice.
 
 ## Rules that must always hold
 1. On every row, the operating and currency differences add up exactly to the total difference,
@@ -17,6 +20,7 @@
 5. Every amount is counted once. Each subtotal is the sum of its rows, however much is folded.
 6. The statement fits the page, and no account is folded away to make room for a smaller one.
 7. The same amount has the same length in every division.
+8. No entry is counted twice because of how its division's name is capitalized.
 
 ## Other rules that a user would notice
 - "The opposite sign" is the opposite of the actual amount's, as when a planned profit becomes a
@@ -47,8 +51,8 @@
 - An account that a division has no entry for is left out of that division's statement.
 - The page is as tall as its rows and as wide as its figures. Long names and notes are cut short.
 - Accounts, divisions and currencies are matched exactly, apart from spaces of any kind around them.
-  Divisions also match if they differ only in how a space or an accent is encoded, or in invisible
-  characters. The first spelling is shown.
+  Divisions also match if they differ only in capitals (so ß matches SS), in how a space or an accent
+  is encoded, or in invisible characters. The first spelling is shown.
 - A row is skipped if all but its extra columns are blank.
 - A blank amount is refused, as is a second entry for the same division, account and currency.
 - Amounts can have 3 decimal places and reach about 9 quadrillion. Rates can have 12 and reach about

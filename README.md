@@ -32,6 +32,7 @@ They're UTF-8 CSV with a header row. Columns can be in any order, and extra ones
   in the file's order, above their subtotal. A blank name is replaced by the account.
 - **Amounts** have `division,account,currency,budget,actual`, in the local currency, for accounts
   that have no children. Write costs as positive numbers. A division can use several currencies.
+  Names that differ only in capitals are one division, but accounts and currencies match exactly.
 - **Rates** have `currency,planned,actual`, and say what one unit is worth in the reporting currency,
   which needn't be listed.
 
