@@ -14,6 +14,8 @@ test "long labels are abbreviated" {
   expect labels_of([2_000_000_000_00], :exact) == ["0", "1B", "2B"]
   expect labels_of([-12_000_000_00], :ones) == ["−10M", "−5M", "0"]
   expect labels_of([2_000_000_000_000_000_00], :ones) == ["0", "1e15", "2e15"]
+  expect labels_of([2_000_000_000_000_00], :millions) == ["0", "1T", "2T"]
+  expect labels_of([2_000_000_000_000_000_00], :thousands) == ["0", "1e15", "2e15"]
 }
 
 test "an axis that reaches one unit has a short label to read it by" (

@@ -183,6 +183,17 @@ test "names that differ only in capitals are one division, as first spelled" wit
   })
 }
 
+test "two billion is labeled 2B on a page in thousands" with scenarios {
+  with_files(() => {
+    drawn =
+      small_page("North,sales,USD,2400000000,2500000000\nNorth,costs,USD,2000000000,2050000000\n")
+    (amounts, differences) = drawn.axes()
+    expect drawn.summary().ends_with("in USD thousands.")
+    expect amounts.map(label => label.words()) == ["0", "1B", "2B"]
+    expect differences.map(label => label.words()) == ["0", "50,000", "100,000"]
+  })
+}
+
 test "a wrong command line is refused" with scenarios {
   (arguments, message) = each(
     ("accounts amounts rates", "--currency is needed"),
