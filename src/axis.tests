@@ -1,3 +1,5 @@
+import ./reader { Element }
+
 fn labels_of(amounts: [Cents], unit: Unit) -> List<Text> {
   axis = Axis.of(Scale.covering(amounts, 0.0, 200.0), unit)
   axis.ticks.map(tick => axis.label(tick))
@@ -28,4 +30,22 @@ test "an axis that reaches one unit has a short label to read it by" (
   labels = labels_of(amounts, unit)
   expect labels.has("0") and labels.all(label => label_font.width(label) < 48.0)
   if amounts.any(amount => amount.abs() >= unit.in_cents) { expect labels.size >= 2 }
+}
+
+// Generated pages seldom reach a suffix in millions, so this goes through every size of amount.
+test "a label means the amount at its mark, at any size and in any unit" (
+  low: i8,
+  high: i8,
+  unit: Unit,
+) {
+  var factor: i128 = 1
+  for _ in 0..=20 {
+    axis = Axis.of(Scale.covering([low * factor, high * factor], 0.0, 200.0), unit)
+    for drawn in axis.labels(0.0) {
+      label = Element { source: drawn.text() }
+      expect (axis.scale.x(label.cents(unit.in_cents)) - label.number("x")).abs() < 0.01
+    }
+
+    factor *= 10
+  }
 }

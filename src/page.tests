@@ -232,19 +232,6 @@ fn ends(bar: Element, from: i128, to: i128) -> List<(i128, F64)> {
   [(min(from, to), bar.number("x")), (max(from, to), bar.number("x") + bar.number("width"))]
 }
 
-// What an axis label comes to in cents. It's in the page's unit, and "exact" is in whole ones.
-fn cents_at(label: Element, unit: Unit) -> i128 {
-  var words = label.words().replace("−", "-").replace(",", "")
-  for (suffix, power) in [("M", "e6"), ("B", "e9"), ("T", "e12")] {
-    words = words.replace(suffix, power)
-  }
-
-  (digits, zeros) = words.cut('e')
-  hundredths = if digits.has('.') { digits.replace(".", "") } else { "{digits}00" }
-  cents = i128(hundredths.to_int() else panic("a number")) * max(cents_in(unit), 100) / 100
-  cents * 10.pow((zeros else "0").to_int() else panic("a power"))
-}
-
 test "all the divisions' bars and both axes are to scale, and colored by profit" (
   recipe: Recipe,
   limit: Limit,
@@ -252,8 +239,8 @@ test "all the divisions' bars and both axes are to scale, and colored by profit"
 ) {
   (page, expected) = drawn(recipe, limit, unit)
   (amount_labels, difference_labels) = page.axes()
-  var amounts = amount_labels.map(label => (cents_at(label, unit), label.number("x")))
-  var differences = difference_labels.map(label => (cents_at(label, unit), label.number("x")))
+  var amounts = amount_labels.map(label => (label.cents(cents_in(unit)), label.number("x")))
+  var differences = difference_labels.map(label => (label.cents(cents_in(unit)), label.number("x")))
   expect amounts.any(point => point.0 == 0) and differences.any(point => point.0 == 0)
 
   for at, row in page.rows {

@@ -21,6 +21,22 @@ pub fn Element.figure(self) -> Int {
   @words().replace("−", "-").replace(",", "").replace(".", "").to_int() else panic("a figure")
 }
 
+// What an axis label comes to in cents. With a suffix it's in the reporting currency, and without
+// one it's in the page's unit, or in whole ones if the page is exact.
+pub fn Element.cents(self, cents_in_unit: Int) -> i128 {
+  var words = @words().replace("−", "-").replace(",", "")
+  for (suffix, power) in [("M", "e6"), ("B", "e9"), ("T", "e12")] {
+    words = words.replace(suffix, power)
+  }
+
+  (digits, zeros) = words.cut('e')
+  written = if digits.has('.') { digits.replace(".", "") } else { "{digits}00" }
+  var cents = i128(written.to_int() else panic("a number"))
+  power = zeros else return cents * max(cents_in_unit, 100) / 100
+  for _ in 0..(power.to_int() else panic("a power")) { cents *= 10 }
+  cents
+}
+
 fn elements_in(text: Str) -> List<Element> { text.lines().map(source => Element { source }) }
 
 // The height at which a bar or a line of text is centered.
