@@ -1,8 +1,6 @@
 # Notes
 
 ## Open questions about the spec
-- **What does an axis label count in?** The page's unit, like every figure, so `2M` on a page in
-  thousands is two billion. A reader could take it for two million. It could be spelled out.
 - **May text be cut short on paper?** Taken as yes. Two divisions that share their first 25 or so
   letters get the same title, and only the tooltip tells them apart. The footnote has room for about
   eight exchange rates, and the rest aren't shown anywhere. Wrapping would make the page taller.
@@ -21,6 +19,7 @@
 6. The statement fits the page, and no account is folded away to make room for a smaller one.
 7. The same amount has the same length in every division.
 8. No entry is counted twice because of how its division's name is capitalized.
+9. An axis label means the amount at its mark.
 
 ## Other rules that a user would notice
 - "The opposite sign" is the opposite of the actual amount's, as when a planned profit becomes a
@@ -40,6 +39,8 @@
 - A difference points the way of its number: overspending is positive, goes right, and is red.
 - Each part of a difference has its own color. If they pull apart, a diamond marks the total.
 - The automatic unit is the finest that keeps amounts to seven digits, from ones up to millions.
+- An axis label with a suffix (M, B, T, e15 and so on) names the true amount in the reporting
+  currency. One without a suffix counts in the page's unit.
 - The summary uses the rounded figures, but says "on budget" only if that's so to the cent. Any other
   difference that prints as 0 is "less than 1" above or below.
 - Every division gets a row before any account does, even if that leaves no account on the page. If

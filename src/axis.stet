@@ -10,6 +10,7 @@ const label_font = Font { size: 10.5, color: :muted }
 const label_gap = 12.0
 
 // A label counts in `multiple`s of the page's unit, which keeps it to six digits or fewer.
+// The suffix names what one of those is in the reporting currency, whatever the unit.
 pub type Axis { scale: Scale, unit: Unit, multiple: i128, suffix: Text, ticks: List<Cents> = [] }
 
 pub fn Axis.of(scale: Scale, unit: Unit) -> Axis {
@@ -23,7 +24,7 @@ pub fn Axis.of(scale: Scale, unit: Unit) -> Axis {
 fn abbreviation(largest_figure: i128, unit: Unit) -> (i128, Text) {
   if largest_figure < 100_000 { return (1, "") }
 
-  var multiple: i128 = if unit == :exact { 100 } else { 1 }, zeros = 0
+  var multiple: i128 = if unit == :exact { 100 } else { 1 }, zeros = zeros_in(unit)
   if largest_figure / multiple < 1_000_000 { return (multiple, "") }
   while largest_figure / multiple >= 1000 {
     multiple *= 1000
@@ -39,6 +40,12 @@ fn abbreviation(largest_figure: i128, unit: Unit) -> (i128, Text) {
       else => "e{zeros}"
     },
   )
+}
+
+table zeros_in(unit: Unit) -> Int {
+  :exact or :ones => 0
+  :thousands      => 3
+  :millions       => 6
 }
 
 fn Axis.label(self, tick: Cents) -> Text {
