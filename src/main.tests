@@ -194,6 +194,25 @@ test "two billion is labeled 2B on a page in thousands" with scenarios {
   })
 }
 
+test "fourteen rates are all in the footnote, inside the page" with scenarios {
+  codes = "EUR GBP JPY CAD AUD CHF CNY INR BRL MXN SEK KRW SGD ZAR".words().list()
+  var amounts = "", rates = ""
+  for at, code in codes {
+    amounts.add("North,sales,{code},{1000 * (at + 1)},{1000 * (at + 1)}\n")
+    rates.add("{code},0.{7410 + 13 * at},0.{7125 + 17 * at}\n")
+  }
+
+  with_files(() => {
+    drawn = small_page(amounts, rates)
+    expect drawn.rate_lines().map(line => line.words()).join(" ")
+      == "Planned → actual rates, in USD: EUR 0.741 → 0.7125; GBP 0.7423 → 0.7142; "
+        + "JPY 0.7436 → 0.7159; CAD 0.7449 → 0.7176; AUD 0.7462 → 0.7193; CHF 0.7475 → 0.721; "
+        + "CNY 0.7488 → 0.7227; INR 0.7501 → 0.7244; BRL 0.7514 → 0.7261; MXN 0.7527 → 0.7278; "
+        + "SEK 0.754 → 0.7295; KRW 0.7553 → 0.7312; SGD 0.7566 → 0.7329; ZAR 0.7579 → 0.7346."
+    expect drawn.rate_lines().all(line => drawn.is_legible(line))
+  })
+}
+
 test "a wrong command line is refused" with scenarios {
   (arguments, message) = each(
     ("accounts amounts rates", "--currency is needed"),

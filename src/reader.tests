@@ -1,4 +1,5 @@
 // Reads a finished page back, as a person would see it. The SVG has one element on each line.
+import ./svg { Area, Font }
 
 pub fn between(text: Str, before: Str, after: Str) -> Text {
   (text.cut_text(before).1 else panic("it's missing")).cut_text(after).0
@@ -42,6 +43,24 @@ fn elements_in(text: Str) -> List<Element> { text.lines().map(source => Element 
 // The height at which a bar or a line of text is centered.
 pub fn Element.middle(self) -> F64 {
   @number("y") + if @is_a("rect") { @number("height") / 2.0 } else { -0.35 * @number("font-size") }
+}
+
+// The room that a line of text takes.
+fn Element.area(self) -> Area {
+  size = @number("font-size")
+  font = Font { size, weight: if @attribute("font-weight") == "bold" { :bold } else { :normal } }
+  width = font.width(@words())
+  before = match @attribute("text-anchor") {
+    "end" => width
+    "middle" => width / 2.0
+    else => 0.0
+  }
+
+  Area { x: @number("x") - before, y: @middle() - size / 2.0, width, height: size }
+}
+
+fn overlap(a: Area, b: Area) -> Bool {
+  a.x < b.right() and b.x < a.right() and a.y < b.bottom() and b.y < a.bottom()
 }
 
 pub data Point { x: F64, y: F64 }
@@ -105,6 +124,24 @@ pub fn Page.text(self, words: Str) -> Element {
 
 pub fn Page.summary(self) -> Text {
   (@texts().first_where(each => each.number("font-size") == 14.0) else panic("a summary")).words()
+}
+
+// The footnote about exchange rates, which is the last text on the page.
+pub fn Page.rate_lines(self) -> List<Element> {
+  texts = @texts()
+  other_note = texts.find_where(each => each.words().starts_with("n/m: ")) else panic("a note")
+  texts[other_note + 1..]
+}
+
+// Whether this text is inside the page's edges, and clear of all other text.
+pub fn Page.is_legible(self, text: Element) -> Bool {
+  area = text.area()
+  all = @texts() + @rows.flat_map(row => [row.name, row.percent] + row.figures)
+  0.0 < area.x
+    and area.right() < @frame[0].number("width")
+    and 0.0 < area.y
+    and area.bottom() < @frame[0].number("height")
+    and all.count(each => overlap(each.area(), area)) == 1
 }
 
 // The axis labels of the amounts, and those of the differences.
