@@ -1,7 +1,9 @@
 // Reads finished pages back, and compares what a reader would see with a plain model that's
 // worked out from the entries alone.
+import random { Rng }
 import ./companies { Company, Entry, Limit, Recipe }
 import ./folding
+import ./ledger
 import ./model
 import ./reader { Element, Page }
 import ./samples
@@ -317,6 +319,60 @@ test "a row's parts are level with its name, under their headings, and on the pa
       expect is_near(page.text(expected[at].division).middle(), middle)
     }
   }
+}
+
+// Most are as short as a currency's code, and a few are wider than the table.
+fn random_name(edit rng: Rng) -> Text {
+  letters = "WMQAIiml0é円".char_list()
+  var name = ""
+  for _ in 0..=rng.below([3, 3, 3, 40, 300][rng.below(5)]) {
+    name.push_char(letters[rng.below(letters.size)])
+  }
+
+  name
+}
+
+// It's written as the page should show it, with no zero at the end.
+fn random_rate(edit rng: Rng) -> Text {
+  places = rng.below(12)
+  "{rng.below(10.pow(rng.below(7)))}.{"0".repeat(places)}{1 + rng.below(9)}"
+}
+
+test "every rate that moved can be read in full, and takes no room from the rows" (
+  recipe: Recipe,
+  limit: Limit,
+) {
+  var rng = random.new(recipe.seed), moves = List<Text>()
+  var rates_csv = "currency,planned,actual\n"
+  currency = random_name(edit rng)
+  for at in 0..rng.below(40) {
+    code = "{random_name(edit rng)}-{at}"
+    planned = random_rate(edit rng)
+    actual = if rng.chance(0.2) { planned } else { random_rate(edit rng) }
+    rates_csv.add("{code},{planned},{actual}\n")
+    if actual != planned { moves.push("{code} {planned} → {actual}") }
+  }
+
+  sheet = Sheet.of(folding.fit(Company.of(recipe).statements(), limit.rows()), none)
+  caption = Caption { title: "Test", currency, rates: ledger.parse_rates(rates_csv, currency) }
+  page = Page.of(draw(sheet, caption))
+  lines = page.rate_lines().map(line => line.words())
+  expect lines.join(" ")
+    == if moves.is_empty() {
+      "Every exchange rate was as planned."
+    } else {
+      "Planned → actual rates, in {currency}: {moves.join("; ")}."
+    }
+
+  expect lines[..lines.size - 1].all(line => line.ends_with(";"))
+  expect page.rate_lines().all(line => page.is_legible(line))
+
+  // Only a currency that's too wide by itself may widen the page.
+  without_rates = Page.of(draw(sheet, Caption { ..caption, rates: Map() }))
+  expect page.rows == without_rates.rows
+  expect page.rate_lines().all(line => {
+    line.words().count("; ") == 0 or line.area().right() < without_rates.frame[0].number("width")
+  })
 }
 
 test "the legend and the hatching give each color its meaning" {

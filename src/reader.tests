@@ -46,7 +46,7 @@ pub fn Element.middle(self) -> F64 {
 }
 
 // The room that a line of text takes.
-fn Element.area(self) -> Area {
+pub fn Element.area(self) -> Area {
   size = @number("font-size")
   font = Font { size, weight: if @attribute("font-weight") == "bold" { :bold } else { :normal } }
   width = font.width(@words())
