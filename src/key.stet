@@ -65,33 +65,59 @@ pub fn legend(left: F64, middle: F64) -> List<Html> {
   shapes
 }
 
-// Rates that didn't move are left out, since they explain nothing.
-fn rates_note(rates_used: Map<Text, Rates>, currency: Str) -> Text {
+// Rates that didn't move are left out, since they explain nothing. Each currency gets one phrase.
+fn rate_phrases(rates_used: Map<Text, Rates>, currency: Str) -> List<Text> {
   moves = rates_used.filter_map((code, rates) => {
     if rates.planned == rates.actual { return none }
     "{code} {rates.planned.text().without_trailing_zeros()} → {rates.actual.text().without_trailing_zeros()}"
   })
 
-  if moves.is_empty() { return "Every exchange rate was as planned." }
-  "Planned → actual rates, in {currency}: {moves.join("; ")}."
+  if moves.is_empty() { return ["Every exchange rate was as planned."] }
+  List.filled_by(moves.size, at => {
+    opening = if at == 0 { "Planned → actual rates, in {currency}: " } else { "" }
+    "{opening}{moves[at]}{if at == moves.size - 1 { "." } else { ";" }}"
+  })
 }
 
-pub const footnotes_height = 48.0
+// Fills lines with whole phrases. One that's wider than `room` gets a line to itself.
+fn wrapped(phrases: [Text], room: F64) -> List<Text> {
+  var lines = List<Text>(), used = 0.0
+  for phrase in phrases {
+    used += small_print.width(" {phrase}")
+    if lines.is_empty() or used > room {
+      lines.push(phrase)
+      used = small_print.width(phrase)
+    } else {
+      lines[lines.size - 1].add(" {phrase}")
+    }
+  }
 
-pub fn footnotes(rates_used: Map<Text, Rates>, currency: Str, area: Area) -> List<Html> {
+  lines
+}
+
+const footnote_line_height = 16.0
+
+// Returns the notes, and the area that they take, which is wider than `room` if a line is.
+pub fn footnotes(
+  rates_used: Map<Text, Rates>,
+  currency: Str,
+  left: F64,
+  top: F64,
+  room: F64,
+) -> (List<Html>, Area) {
   notes: List<Text> = [
     "Differences are actual minus budget, with the operating part at the planned rate. "
       + "Amounts have one scale for all divisions, and differences have another.",
     "{wording.not_meaningful}: the budget is zero or has the opposite sign. "
       + "Percentages come from unrounded amounts. Each row adds up exactly, but a rounded column may not.",
-    rates_note(rates_used, currency),
   ]
 
-  var shapes = List<Html>()
-  for at, note in notes {
-    middle = area.y + (F64(at) + 0.5) * area.height / F64(notes.size)
-    shapes.push(svg.text(small_print.shorten(note, area.width), area.x, middle, small_print))
+  var shapes = List<Html>(), area = Area { x: left, y: top, width: room, height: 0.0 }
+  for line in notes + wrapped(rate_phrases(rates_used, currency), room) {
+    shapes.push(svg.text(line, left, area.bottom() + footnote_line_height / 2.0, small_print))
+    area.width = max(area.width, small_print.width(line).ceil())
+    area.height += footnote_line_height
   }
 
-  shapes
+  (shapes, area)
 }

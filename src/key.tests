@@ -28,9 +28,15 @@ test "a difference that rounds away isn't called on budget" {
 test "the rates that moved are listed" {
   var rates = Map<Text, Rates>()
   rates["USD"] = Rates { planned: 1, actual: 1 }
-  expect rates_note(rates, "USD") == "Every exchange rate was as planned."
+  expect rate_phrases(rates, "USD") == ["Every exchange rate was as planned."]
   rates["JPY"] = Rates { planned: 0.0069, actual: 0.0062 }
   rates["XAU"] = Rates { planned: 2000, actual: 2100.5 }
-  expect rates_note(rates, "USD")
-    == "Planned → actual rates, in USD: JPY 0.0069 → 0.0062; XAU 2000 → 2100.5."
+  expect rate_phrases(rates, "USD")
+    == ["Planned → actual rates, in USD: JPY 0.0069 → 0.0062;", "XAU 2000 → 2100.5."]
+}
+
+test "a line takes as many phrases as fit, and at least one" {
+  room = small_print.width("A 1; B 2;") + 0.01
+  expect wrapped(["A 1;", "B 2;", "C 3;", "A long one;", "D 4;", "E 5."], room)
+    == ["A 1; B 2;", "C 3;", "A long one;", "D 4; E 5."]
 }

@@ -32,9 +32,9 @@ pub fn draw(sheet: Sheet, caption: Caption) -> Text {
     top += row_height * F64(section.rows.size) + section_gap
   }
 
-  foot = Area { x: margin, y: top + section_gap, width, height: key.footnotes_height }
-  content.append(key.footnotes(caption.rates, caption.currency, foot))
-  svg.document(layout.right + margin, foot.bottom() + margin, caption.title, content)
+  (notes, foot) = key.footnotes(caption.rates, caption.currency, margin, top + section_gap, width)
+  content.append(notes)
+  svg.document(foot.right() + margin, foot.bottom() + margin, caption.title, content)
 }
 
 fn masthead(title: Str, summary: Str, width: F64) -> List<Html> {
