@@ -213,6 +213,16 @@ test "fourteen rates are all in the footnote, inside the page" with scenarios {
   })
 }
 
+test "long titles are shown in full, clear of the account names" with scenarios {
+  names = ["UK", "Ireland"].map(place => "Meridian Scientific Instruments Holdings ({place}) Ltd")
+  with_files(() => {
+    drawn = small_page("{names[0]},sales,USD,100,110\n{names[1]},sales,USD,80,85\n")
+    titles = drawn.texts().filter(each => each.words().starts_with("Meridian"))
+    expect titles.map(title => title.words()) == names
+    expect titles.all(title => drawn.is_legible(title))
+  })
+}
+
 test "a wrong command line is refused" with scenarios {
   (arguments, message) = each(
     ("accounts amounts rates", "--currency is needed"),
