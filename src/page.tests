@@ -332,6 +332,29 @@ fn random_name(edit rng: Rng) -> Text {
   name
 }
 
+test "every title can be read in full, beside its statement's first row" (
+  recipe: Recipe,
+  limit: Limit,
+) {
+  var company = Company.of(recipe), rng = random.new(recipe.seed)
+  var names = Map<Text, Text>()
+  for edit entry in company.entries {
+    entry.division = names.get_or_insert(entry.division, "{random_name(edit rng)} {entry.division}")
+  }
+
+  for edit account in company.accounts { account.name.add(random_name(edit rng)) }
+
+  page = page_of(company, limit, :ones)
+  expected = model.rows_of(company, limit.rows())
+  for at, row in page.rows {
+    if at > 0 and expected[at - 1].depth > 0 { continue }
+    title = page.texts().first_where(each => is_near(each.middle(), row.name.middle()))
+      else panic("a title")
+    expect title.words() == expected[at].division and page.is_legible(title)
+    expect page.rows.all(each => title.area().right() < each.name.number("x"))
+  }
+}
+
 // It's written as the page should show it, with no zero at the end.
 fn random_rate(edit rng: Rng) -> Text {
   places = rng.below(12)
