@@ -1,8 +1,6 @@
 # Notes
 
 ## Open questions about the spec
-- **May text be cut short on paper?** Taken as yes. Two divisions that share their first 25 or so
-  letters get the same title, and only the tooltip tells them apart.
 - **Are i and the Turkish ı one letter in a division's name?** Taken as yes, along with I and İ, since
   "AYDIN" is the capitals of both "Aydın" and "Aydin". So "Kır" and "Kir" are one division too.
 - **Do capitals that drop their accents match?** Taken as no: "ILE-DE-FRANCE" and "Île-de-France" are
@@ -19,8 +17,8 @@
 7. The same amount has the same length in every division.
 8. No entry is counted twice because of how its division's name is capitalized.
 9. An axis label means the amount at its mark.
-10. Every rate that was used and moved can be read in full, without overlapping other text or
-    leaving the page.
+10. Every division's title, and every used rate that moved, can be read in full, without overlapping
+    other text or leaving the page.
 
 ## Other rules that a user would notice
 - "The opposite sign" is the opposite of the actual amount's, as when a planned profit becomes a
@@ -51,7 +49,8 @@
 - Folded siblings share a row after the others. A mix of income and costs is marked "net", and takes
   its subtotal's kind. A single account that's left over keeps its own row.
 - An account that a division has no entry for is left out of that division's statement.
-- The page is as tall as its rows and notes, and as wide as its figures. Long names are cut short.
+- The page is as tall as its rows and notes, and as wide as its figures and its divisions' titles.
+  A long account name, heading or summary is cut short.
 - The rates that moved are listed in the order that the amounts first use them. The list breaks only
   between currencies, and its lines don't count against `--rows`. One that's too long for a line
   widens the page.

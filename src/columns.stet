@@ -12,7 +12,6 @@ pub const padding = 8.0
 // Room for the F or U that follows a difference.
 pub const flag_width = 13.0
 
-const max_division_width = 170.0
 const max_account_width = 300.0
 const indent_per_level = 13.0
 const max_indent = 104.0
@@ -60,7 +59,7 @@ pub fn Span.right(self) -> F64 { @left + @width }
 fn Span.next(self, width: F64) -> Span { Span { left: @right() + 2.0 * padding, width } }
 
 pub data Columns {
-  division: Span,
+  division: Span,  // a title is never cut short, since two could then read the same
   account: Span,
   indent: F64,  // for each level of the tree
   figures: List<(Figure, Span)>,
@@ -75,7 +74,7 @@ pub fn Columns.of(sheet: Sheet) -> Columns {
   indent = min(indent_per_level, max_indent / widest(1.0, rows.map(row => F64(row.depth))))
   titles = widest(50.0, sheet.sections.map(section => bold_width(section.title)))
   names = widest(50.0, rows.map(row => indent * F64(row.depth) + bold_width(row.heading.name)))
-  division = Span { left: margin + padding, width: min(titles, max_division_width) }
+  division = Span { left: margin + padding, width: titles }
   account = division.next(min(names, max_account_width))
 
   var figures = List<(Figure, Span)>()

@@ -86,8 +86,7 @@ fn draw_section(
   }
 
   font = Font { weight: :bold }
-  title = font.shorten(section.title, layout.division.width)
-  shapes.push(svg.text(title, layout.division.left, top + row_height / 2.0, font))
+  shapes.push(svg.text(section.title, layout.division.left, top + row_height / 2.0, font))
   shapes.push(svg.horizontal_rule(margin, layout.right, top, :ink))
   shapes
 }
