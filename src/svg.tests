@@ -17,3 +17,9 @@ test "shortened text fits" (words: Text, weight: Weight, extra: u8) {
   room = 13.0 + F64(extra)
   expect font.width(font.shorten(words, room)) <= room + 0.001
 }
+
+// Liberation Sans is drawn to Helvetica's widths. These were measured in it, in a browser.
+test "a title with wide letters or line breaks gets the room that it's drawn in" {
+  (title, drawn) = each(("Щ—шæœ", 56.2), ("Union\nund\nDunn", 93.3), ("\u{1}", 12.3))
+  expect Font { weight: :bold }.width(title) >= drawn
+}
