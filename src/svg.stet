@@ -115,6 +115,13 @@ fn width_in_ems(letter: Char, weight: Weight) -> F64 {
     'f' | 't' | 'r' | '(' | ')' | '-' | ':' | ';' => (0.33, 0.39)
     'm' | 'w' | 'M' | '%' => (0.89, 0.89)
     'W' | '@' | '…' | '→' => (1.02, 1.02)
+    'æ' | 'œ' | 'ŵ' | '¼'..='¾' | 'π' | 'ω' | 'ώ' => (0.94, 0.94)
+    'ф' | 'ш' | 'щ' | 'ы' | 'ю' | 'љ' | 'њ' => (0.97, 0.97)
+    'Æ' | 'Œ' | 'Љ' | 'Њ' | 'Ш' | 'Щ' | 'Ы' | 'Ю' => (1.09, 1.09)
+    '—' | '―' | '‰' | '№' | '™' | '←' => (1.11, 1.11)
+    // These are drawn as a space, and the other control characters as the replacement character.
+    '\t' | '\n' | '\r' => (0.28, 0.28)
+    '\u{0}'..='\u{1f}' | '\u{fffd}' => (1.03, 1.03)
     '0'..='9' => (0.56, 0.56)
     '+' | '−' | '<' | '>' => (0.59, 0.59)
     'a'..='z' => (0.56, 0.61)
