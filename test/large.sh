@@ -45,3 +45,22 @@ status=0
 draw 2> error.txt || status=$?
 test "$status" -eq 1
 grep -q 'line 2: the converted amounts so far come to more than 10 quintillion' error.txt
+
+# 100,000 currencies that moved, in a division whose name has 100 letters in changing capitals.
+printf 'account,name,parent,kind\nsales,,,income\n' > accounts.csv
+awk 'BEGIN {
+  print "currency,planned,actual"
+  for (c = 0; c < 100000; c++) print "c" c ",1,1.5"
+}' > rates.csv
+awk 'BEGIN {
+  print "division,account,currency,budget,actual"
+  for (c = 0; c < 100000; c++) {
+    name = ""
+    for (at = 0; at < 100; at++) name = name (int(c / 2 ^ at) % 2 ? "X" : "x")
+    print name ",sales,c" c ",1,1"
+  }
+}' > amounts.csv
+draw --rows 3
+test "$(rows)" -eq 1
+grep -q '>x\{100\}</text>' page.svg
+test "$(grep -o 'c[0-9]* 1 → 1.5[;.]' page.svg | wc -l)" -eq 100000
