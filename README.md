@@ -83,11 +83,14 @@ Only tested:
   cutoff is low enough to fill the page. Also how ties are broken, which divisions share the last
   row, and the name and kind of a shared row.
 - Reading the files and refusing bad ones. That includes booking each row of the file once, with
-  its own rates and its account's kind, telling the divisions apart by their names, and giving each
-  account the parent that the file names.
+  its own rates and its account's kind, telling the divisions apart by their names whatever their
+  capitals, refusing total rows, and giving each account the parent that the file names.
 - All that's drawn: the figures, colors, flags, percentages, tooltips and summary, and that the bars,
   markers, diamonds and axes are on scales that the divisions share.
-- Choosing the unit, fitting text, and saving the page all or nothing.
+- That an axis label means the amount at its mark, and that each title and each rate that moved is
+  whole, on the page and clear of other text. Text is measured by an estimate of Helvetica's widths,
+  which is checked for bold Latin, Greek and Cyrillic letters. A much wider font could still overlap.
+- Choosing the unit, cutting other text to fit, and saving the page all or nothing.
 
 src/companies.tests generates companies with a ladder of profits or a random tree, up to seven
 divisions, and amounts that need rounding. Their pages are read back, in every unit, and
