@@ -1,10 +1,9 @@
 # Notes
 
 ## Open questions about the spec
-- **Are i and the Turkish ı one letter in a division's name?** Taken as yes, along with I and İ, since
-  "AYDIN" is the capitals of both "Aydın" and "Aydin". So "Kır" and "Kir" are one division too.
-- **Do capitals that drop their accents match?** Taken as no: "ILE-DE-FRANCE" and "Île-de-France" are
-  two divisions, and an entry under both is counted twice.
+- **Which brackets does a driver's code go in?** Taken as square ones, as in "Travel [6400]", since
+  names often have round ones of their own.
+- **Does `--csv` ignore a `--rows` that's below 3?** Taken as no: that's still a wrong option.
 
 ## Rules that must always hold
 1. On every row, the operating and currency differences add up exactly to the total difference,
@@ -18,7 +17,12 @@
 8. No entry is counted twice because of how its division's name is capitalized.
 9. An axis label means the amount at its mark.
 10. Every division's title, and every used rate that moved, can be read in full, without overlapping
-    other text or leaving the page.
+    other text or leaving the page. So can a driver's division and its account's code.
+11. The bridge closes. In every unit, its printed budget plus its printed steps is exactly its printed
+    actual, and both ends are the company's bottom line as the statements print it.
+12. Every driver is counted once, and none that's among the others is larger than one that's named.
+13. No move in an actual exchange rate changes which drivers are named, their order, or their figures
+    in a given unit.
 
 ## Other rules that a user would notice
 - "The opposite sign" is the opposite of the actual amount's, as when a planned profit becomes a
@@ -35,7 +39,8 @@
 - Bars and tooltips are to the cent, whatever the unit. Percentages use unrounded amounts, so a
   budget that only prints as 0 has a percentage.
 - A percentage is of the budget's size, so it has the difference's sign. From 1,000% it reads `>+999%`.
-- A difference points the way of its number: overspending is positive, goes right, and is red.
+- A difference points the way of its number: in a statement, overspending is positive, goes right,
+  and is red.
 - Each part of a difference has its own color. If they pull apart, a diamond marks the total.
 - The automatic unit is the finest that keeps amounts to seven digits, from ones up to millions.
 - An axis label with a suffix (M, B, T, e15 and so on) names the true amount in the reporting
@@ -49,8 +54,8 @@
 - Folded siblings share a row after the others. A mix of income and costs is marked "net", and takes
   its subtotal's kind. A single account that's left over keeps its own row.
 - An account that a division has no entry for is left out of that division's statement.
-- The page is as tall as its rows and notes, and as wide as its figures and its divisions' titles.
-  A long account name, heading or summary is cut short.
+- The page is as tall as its rows and notes, and as wide as its figures, its divisions' titles and
+  its drivers' divisions and codes. A long account name, heading or summary is cut short.
 - The rates that moved are listed in the order that the amounts first use them. The list breaks only
   between currencies, and its lines don't count against `--rows`. One that's too long for a line
   widens the page.
@@ -63,3 +68,20 @@
   9 million. Converted, the entries can come to 10 quintillion in all, ignoring signs. The tree can
   have 1,000 levels. Anything beyond these is refused, and never rounded.
 - `--out` can't be one of the inputs.
+- A driver is one division's account without children, over all its currencies, whose unrounded
+  operating difference isn't zero. The largest is first. Ties go to the division that the amounts name
+  first, and then to the account that's earlier in the accounts file.
+- A driver's figure is the operating figure that its own row would print, even if that's 0. The
+  others are added up and then rounded once. A single leftover is named instead.
+- The bridge's Currency is the bottom line's figure, even if it's 0. Rounding is left out if it's 0.
+- A step is signed by its effect on the bottom line, and colored and flagged by its effect on profit.
+- The steps' bars start at zero and follow on from each other, on the scale of differences, which
+  stretches to hold them. Currency is hatched. Rounding is gray, with no bar or flag.
+- Each of the bridge's figures is in the column that names it. Rounding is under Operating, which
+  then adds up to the company's operating figure.
+- On the page, a driver's code follows its name if any other account has exactly that name, even a
+  subtotal or one with no entries.
+- `--bridge N` takes N + 5 of the `--rows`, even if it needs fewer, and has to leave 3. The
+  statements that fit in the rest choose the unit.
+- In the CSV, names are whole and have no code added. A field is quoted only if it has a comma, a
+  quote or a line break, and numbers have a plain "-" and no plus or separators.

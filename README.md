@@ -33,6 +33,8 @@ They're UTF-8 CSV with a header row. Columns can be in any order, and extra ones
 - **Amounts** have `division,account,currency,budget,actual`, in the local currency, for accounts
   that have no children. Write costs as positive numbers. A division can use several currencies.
   Names that differ only in capitals are one division, but accounts and currencies match exactly.
+  The Turkish ı and İ match i, so "Kır" and "Kir" are one division. A dropped accent makes a
+  different division, so "ILE-DE-FRANCE" and "Île-de-France" are two.
 - **Rates** have `currency,planned,actual`, and say what one unit is worth in the reporting currency,
   which needn't be listed.
 
