@@ -8,8 +8,10 @@ part proofs/accounts
 const max_levels = 1000
 
 pub data Account {
+  id: Text,
   name: Text,
   kind: Kind,
+  line: Int,  // in the accounts file, whose order isn't the chart's
   level: Int = 0,
   children: List<Size> = [],  // positions in the chart, in the file's order
 }
@@ -51,6 +53,10 @@ pub fn Chart.find(self, id: Str) -> Size? { try @positions.get(id) }
 
 data Declared { id: Text, parent: Text?, name: Text, kind: Kind, line: Int }
 
+fn Declared.at_level(self, level: Int) -> Account {
+  Account { id: @id, name: @name, kind: @kind, line: @line, level }
+}
+
 fn declared_in(record: Record) -> Declared {
   id = record.required("account")
 
@@ -88,7 +94,7 @@ fn arrange(declared: Map<Text, Declared>) -> Chart {
   children = children_by_parent(declared)
   root = bottom_line(declared)
   var ids: List<Text> = [root.id]
-  var accounts: List<Account> = [Account { name: root.name, kind: root.kind }]
+  var accounts: List<Account> = [root.at_level(0)]
   var positions = Map<Text, Size>()
   var parents: ProofOnly<List<Size>> = proof_only([0])
   while positions.size < ids.size {
@@ -108,7 +114,7 @@ fn arrange(declared: Map<Text, Declared>) -> Chart {
       accounts[at].children.push(ids.size)
       parents = proof_only(parents + [at])
       ids.push(child.id)
-      accounts.push(Account { name: child.name, kind: child.kind, level })
+      accounts.push(child.at_level(level))
     }
   }
 

@@ -3,10 +3,10 @@ const header = "account,name,parent,kind\n"
 test "accounts can come in any order, and siblings keep theirs" {
   chart = parse(header + "s,Sales,p,income\nw,,c,expense\nc,Costs,p,Expense\np,Profit,,income\n")
   expect chart.accounts == [
-    Account { name: "Profit", kind: :income, children: [1, 2] },
-    Account { name: "Sales", kind: :income, level: 1 },
-    Account { name: "Costs", kind: :expense, level: 1, children: [3] },
-    Account { name: "w", kind: :expense, level: 2 },
+    Account { id: "p", name: "Profit", kind: :income, line: 5, children: [1, 2] },
+    Account { id: "s", name: "Sales", kind: :income, line: 2, level: 1 },
+    Account { id: "c", name: "Costs", kind: :expense, line: 4, level: 1, children: [3] },
+    Account { id: "w", name: "w", kind: :expense, line: 3, level: 2 },
   ]
 
   expect chart.find("c") == 2 and chart.find("Costs") is none
@@ -14,7 +14,7 @@ test "accounts can come in any order, and siblings keep theirs" {
 
 test "a spreadsheet's export is read" {
   chart = parse("\u{feff}Kind, Account ,Note,Parent,Name\r\n,,,,\r\nincome, p ,x,,\"Net, net\"\r\n")
-  expect chart.accounts == [Account { name: "Net, net", kind: :income }]
+  expect chart.accounts == [Account { id: "p", name: "Net, net", kind: :income, line: 3 }]
   expect chart.find("p") == 0
 }
 
@@ -24,7 +24,7 @@ test "extra columns are ignored, even if two have one name or a row has nothing 
     "account,name,parent,kind,note\np,P,,income,\n,,,,checked by Ann\n",
   )
 
-  expect parse(text).accounts == [Account { name: "P", kind: :income }]
+  expect parse(text).accounts == [Account { id: "p", name: "P", kind: :income, line: 2 }]
 }
 
 test "a row that doesn't fit in the tree is refused" {

@@ -1,7 +1,7 @@
 // Generated companies, and the three files that describe them.
 import random { Rng }
-import ./accounts
-import ./ledger
+import ./accounts { Chart }
+import ./ledger { Ledger }
 import ./money { Kind }
 import ./statements { Statement }
 
@@ -36,6 +36,9 @@ pub fn Limit.rows(self) -> Int {
     :roomy(rows) => rows
   }
 }
+
+// How many drivers to ask for. A company has anywhere from none to about 30.
+pub type Count = Int where 1 <= it <= 12
 
 pub fn Company.of(recipe: Recipe) -> Company {
   var rng = random.new(recipe.seed)
@@ -203,9 +206,16 @@ pub fn Company.amounts_csv(self) -> Text {
   text
 }
 
-// What the program makes of the files, before it folds anything.
-pub fn Company.statements(self) -> List<Statement> {
+// What the program reads from the files.
+pub fn Company.books(self) -> (Chart, Ledger) {
   chart = accounts.parse(@accounts_csv())
   rates = ledger.parse_rates(@rates_csv(), "USD")
-  statements.build(chart, ledger.parse_amounts(@amounts_csv(), chart, rates))
+  books = ledger.parse_amounts(@amounts_csv(), chart, rates)
+  (chart, books)
+}
+
+// What the program makes of the files, before it folds anything.
+pub fn Company.statements(self) -> List<Statement> {
+  (chart, books) = @books()
+  statements.build(chart, books)
 }

@@ -185,3 +185,30 @@ pub fn Profit.operating(self) -> i128 { @constant - @budget }
 pub fn Profit.currency(self) -> i128 { @actual - @constant }
 pub fn Profit.total(self) -> i128 { @actual - @budget }
 pub fn Profit.differences(self) -> List<i128> { [@operating(), @currency(), @total()] }
+
+// ## The bridge
+
+pub data Driver { division: Text, account: Int, profit: Profit }
+
+// The drivers that are named, largest first, and the others.
+pub fn drivers_of(company: Company, count: Int) -> (List<Driver>, List<Driver>) {
+  var left = List<Driver>()
+  for division, entries in company.entries.group_by(entry => entry.division) {
+    for account in 0..company.accounts.size {
+      profit = profit_of(company, entries.filter(entry => entry.account == account))
+      if profit.operating() != 0 { left.push(Driver { division, account, profit }) }
+    }
+  }
+
+  // They're listed in the order that settles ties, so the first of the largest is taken each time.
+  var named = List<Driver>()
+  while left.size == 1 or (left.size > 1 and named.size < count) {
+    largest = left.find_where(driver => {
+      left.all(other => other.profit.operating().abs() <= driver.profit.operating().abs())
+    }) else panic("one is the largest")
+
+    named.push(left.remove(largest))
+  }
+
+  (named, left)
+}

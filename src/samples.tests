@@ -1,6 +1,6 @@
 // A small company for the tests to share.
-import ./accounts
-import ./ledger
+import ./accounts { Chart }
+import ./ledger { Ledger }
 import ./money { Amounts, Cents, Unrounded }
 import ./statements { Statement }
 
@@ -29,8 +29,14 @@ pub fn in_cents(budget: Cents, constant: Cents, actual: Cents) -> Amounts {
   Amounts { budget: cents(budget), constant: cents(constant), actual: cents(actual) }
 }
 
-pub fn statements_of(rows: Str) -> List<Statement> {
+pub fn books_of(rows: Str) -> (Chart, Ledger) {
   chart = accounts.parse(accounts_csv)
   rates = ledger.parse_rates(rates_csv, "USD")
-  statements.build(chart, ledger.parse_amounts(amounts_header + rows, chart, rates))
+  books = ledger.parse_amounts(amounts_header + rows, chart, rates)
+  (chart, books)
+}
+
+pub fn statements_of(rows: Str) -> List<Statement> {
+  (chart, books) = books_of(rows)
+  statements.build(chart, books)
 }
