@@ -212,3 +212,30 @@ pub fn drivers_of(company: Company, count: Int) -> (List<Driver>, List<Driver>) 
 
   (named, left)
 }
+
+// `gain` is its effect on profit, and `figure` its effect on the bottom line.
+pub data Step { division: Text = "", account: Int? = none, name: Text, gain: i128, figure: i128 }
+
+pub data Bridge { budget: i128, steps: List<Step>, actual: i128 }
+
+// The bridge, in a unit of so many cents.
+pub fn bridge_of(company: Company, count: Int, cents: Int) -> Bridge {
+  sign: i128 = if company.accounts[0].kind == :income { 1 } else { -1 }
+  whole = profit_of(company, company.entries).in_steps_of(cents)
+  (named, others) = drivers_of(company, count)
+  var steps = named.map(driver => {
+    gain = driver.profit.in_steps_of(cents).operating()
+    name = company.accounts[driver.account].name
+    Step { division: driver.division, account: driver.account, name, gain, figure: sign * gain }
+  })
+
+  if not others.is_empty() {
+    gain = rounded(others.sum(driver => driver.profit.operating()), i128(cents) * 10.pow(15 - 2))
+    steps.push(Step { name: "{others.size} others", gain, figure: sign * gain })
+  }
+
+  steps.push(Step { name: "Currency", gain: whole.currency(), figure: sign * whole.currency() })
+  left = sign * whole.total() - steps.sum(step => step.figure)
+  if left != 0 { steps.push(Step { name: "Rounding", gain: 0, figure: left }) }
+  Bridge { budget: sign * whole.budget, steps, actual: sign * whole.actual }
+}

@@ -21,7 +21,8 @@ pub type Figures {
   claim @operating + @currency == @difference
   claim @actual - @budget == @difference
 
-fn in_unit(profit: Unrounded, kind: Kind, unit: Unit) -> i128 {
+// An amount of profit, as a row of this kind prints it.
+pub fn in_unit(profit: Unrounded, kind: Kind, unit: Unit) -> i128 {
   money.divide_rounded(if kind == :income { profit } else { -profit }, unit.in_unrounded)
 }
 
