@@ -3,7 +3,7 @@ import markup
 import ./money { Cents }
 import ./scale { Scale }
 import ./svg { Area, Color }
-import ./variance { Figures }
+import ./variance { Effect, Figures }
 
 const bar_height = 10.0
 const budget_marker_height = 16.0
@@ -59,4 +59,13 @@ pub fn difference(row: Figures, scale: Scale, middle: F64) -> List<Html> {
   }
 
   shapes
+}
+
+// One step of a waterfall.
+pub data Segment { start: Cents, end: Cents, effect: Effect, is_hatched: Bool }
+
+pub fn Segment.draw(self, scale: Scale, middle: F64) -> Html {
+  area = bar(scale, @start, @end, middle)
+  color = Color.of(@effect)
+  if @is_hatched { svg.hatched_rect(area, color) } else { svg.rect(area, color) }
 }

@@ -4,6 +4,7 @@ import ./scale { Scale }
 import ./sheet { Row, Sheet }
 import ./svg { Font }
 import ./variance { Effect, Unit }
+import ./waterfall { BridgeRow }
 import ./wording
 
 pub const margin = 32.0
@@ -69,22 +70,31 @@ pub data Columns {
   right: F64,
 }
 
-pub fn Columns.of(sheet: Sheet) -> Columns {
+pub fn Columns.of(sheet: Sheet, bridge: [BridgeRow]) -> Columns {
   rows = sheet.rows()
   indent = min(indent_per_level, max_indent / widest(1.0, rows.map(row => F64(row.depth))))
   titles = widest(50.0, sheet.sections.map(section => bold_width(section.title)))
   names = widest(50.0, rows.map(row => indent * F64(row.depth) + bold_width(row.heading.name)))
-  division = Span { left: margin + padding, width: titles }
-  account = division.next(min(names, max_account_width))
+  division = Span {
+    left: margin + padding,
+    width: widest(titles, bridge.map(row => bold_width(row.division))),
+  }
+
+  account = division.next(widest(min(names, max_account_width), bridge.map(label_width)))
 
   var figures = List<(Figure, Span)>()
-  amounts = add_figures(edit figures, [:budget, :actual], account, sheet).next(amount_bars_width)
+  amounts =
+    add_figures(edit figures, [:budget, :actual], account, sheet, bridge).next(amount_bars_width)
   differences = add_figures(
     edit figures,
     [:operating, :currency, :difference, :percent],
     amounts,
     sheet,
+    bridge,
   ).next(difference_bars_width)
+
+  // Each step starts where another ended, or at zero.
+  step_ends = bridge.filter_map(row => row.bar?.end)
 
   Columns {
     division,
@@ -92,10 +102,14 @@ pub fn Columns.of(sheet: Sheet) -> Columns {
     indent,
     figures,
     amounts: amounts.scale(rows.flat_map(row => bars.amount_extents(row.exact))),
-    differences: differences.scale(rows.flat_map(row => bars.difference_extents(row.exact))),
+    differences: differences.scale(
+      rows.flat_map(row => bars.difference_extents(row.exact)) + step_ends
+    ),
     right: differences.right() + padding,
   }
 }
+
+fn label_width(row: BridgeRow) -> F64 { min(bold_width(row.name), max_account_width) }
 
 // Adds columns to the right of `after`, and returns the last. A figure is never cut short, so the
 // page grows instead.
@@ -104,10 +118,12 @@ fn add_figures(
   figures: [Figure],
   after: Span,
   sheet: Sheet,
+  bridge: [BridgeRow],
 ) -> Span {
   var last = after
   for figure in figures {
     widths = sheet.rows().map(row => bold_width(figure.text(row, sheet.unit)))
+      + bridge.filter_map(row => if row.column == figure { bold_width(row.figure) } else { none })
     width = widest(bold_width(figure.heading), widths)
     last = last.next(if figure == :difference { width + flag_width } else { width })
     placed.push((figure, last))

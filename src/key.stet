@@ -97,20 +97,27 @@ fn wrapped(phrases: [Text], room: F64) -> List<Text> {
 
 const footnote_line_height = 16.0
 
+const bridge_note =
+  "The bridge is the whole company's. Its steps are signed by their effect on the "
+    + "bottom line, and each bar starts where the last one ended."
+
 // Returns the notes, and the area that they take, which is wider than `room` if a line is.
 pub fn footnotes(
   rates_used: Map<Text, Rates>,
   currency: Str,
+  has_bridge: Bool,
   left: F64,
   top: F64,
   room: F64,
 ) -> (List<Html>, Area) {
-  notes: List<Text> = [
+  var notes: List<Text> = [
     "Differences are actual minus budget, with the operating part at the planned rate. "
       + "Amounts have one scale for all divisions, and differences have another.",
     "{wording.not_meaningful}: the budget is zero or has the opposite sign. "
       + "Percentages come from unrounded amounts. Each row adds up exactly, but a rounded column may not.",
   ]
+
+  if has_bridge { notes.insert(1, bridge_note) }
 
   var shapes = List<Html>(), area = Area { x: left, y: top, width: room, height: 0.0 }
   for line in notes + wrapped(rate_phrases(rates_used, currency), room) {

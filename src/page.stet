@@ -2,12 +2,14 @@
 import markup
 import ./axis { Axis }
 import ./bars
+import ./bridge { Bridge }
 import ./columns { Columns, Figure, Span, flag_width, margin, padding }
 import ./key
 import ./money { Rates }
 import ./sheet { Row, Section, Sheet }
 import ./svg { Area, Color, Font }
 import ./variance { Effect, Unit }
+import ./waterfall { BridgeRow }
 import ./wording
 
 const table_top = 160.0
@@ -17,8 +19,9 @@ const section_gap = 10.0
 
 pub data Caption { title: Text, currency: Text, rates: Map<Text, Rates> }
 
-pub fn draw(sheet: Sheet, caption: Caption) -> Text {
-  layout = Columns.of(sheet)
+pub fn draw(sheet: Sheet, caption: Caption, bridge: Bridge? = none) -> Text {
+  bridge_rows = bridge.map(each => waterfall.rows_of(each)) else []
+  layout = Columns.of(sheet, bridge_rows)
   width = layout.right - margin
   var content = masthead(caption.title, key.summary(sheet, caption.currency), width)
   content.append(column_headings(layout, wording.unit_name(caption.currency, sheet.unit)))
@@ -27,12 +30,19 @@ pub fn draw(sheet: Sheet, caption: Caption) -> Text {
   for each in axes { content.append(each.labels(headings_middle)) }
 
   var top = table_top
+  has_bridge = bridge is not none
+  if has_bridge {
+    content.append(draw_bridge(bridge_rows, top, layout, axes))
+    top += row_height * F64(bridge_rows.size) + section_gap
+  }
+
   for section in sheet.sections {
     content.append(draw_section(section, top, layout, axes, sheet.unit))
     top += row_height * F64(section.rows.size) + section_gap
   }
 
-  (notes, foot) = key.footnotes(caption.rates, caption.currency, margin, top + section_gap, width)
+  (notes, foot) =
+    key.footnotes(caption.rates, caption.currency, has_bridge, margin, top + section_gap, width)
   content.append(notes)
   svg.document(foot.right() + margin, foot.bottom() + margin, caption.title, content)
 }
@@ -77,16 +87,32 @@ fn draw_section(
   axes: [Axis],
   unit: Unit,
 ) -> List<Html> {
-  last_row = row_area(layout, top, section.rows.size - 1)
+  rows = List.filled_by(section.rows.size, at => {
+    row = section.rows[at]
+    svg.group(tooltip(section, row), draw_row(row, row_area(layout, top, at), layout, unit))
+  })
+
+  framed(section.title, rows, top, layout, axes)
+}
+
+fn draw_bridge(bridge: [BridgeRow], top: F64, layout: Columns, axes: [Axis]) -> List<Html> {
+  rows = List.filled_by(bridge.size, at => {
+    row = bridge[at]
+    svg.group(row.tooltip, draw_bridge_row(row, row_area(layout, top, at).middle(), layout))
+  })
+
+  framed("Bridge", rows, top, layout, axes)
+}
+
+// Gives some rows their title, their grid lines and a band behind the last one.
+fn framed(title: Str, rows: [Html], top: F64, layout: Columns, axes: [Axis]) -> List<Html> {
+  last_row = row_area(layout, top, rows.size - 1)
   var shapes: List<Html> = [svg.rect(last_row, :band)]
   for each in axes { shapes.append(each.grid(top, last_row.bottom())) }
-  for at, row in section.rows {
-    drawn = draw_row(row, row_area(layout, top, at), layout, unit)
-    shapes.push(svg.group(tooltip(section, row), drawn))
-  }
+  shapes.extend(rows)
 
   font = Font { weight: :bold }
-  shapes.push(svg.text(section.title, layout.division.left, top + row_height / 2.0, font))
+  shapes.push(svg.text(title, layout.division.left, top + row_height / 2.0, font))
   shapes.push(svg.horizontal_rule(margin, layout.right, top, :ink))
   shapes
 }
@@ -132,15 +158,41 @@ fn draw_row(row: Row, area: Area, layout: Columns, unit: Unit) -> List<Html> {
       svg.text(figure.text(row, unit), digits_end(figure, span), area.middle(), colored, :end)
     )
     if figure == :difference and effect is some(shown) and shown != :neutral {
-      shapes.push(
-        svg.text(flag(shown), span.right(), area.middle(), Font { ..colored, size: 10.0 }, :end)
-      )
+      shapes.push(draw_flag(shown, span.right(), area.middle(), colored))
     }
   }
 
   shapes.append(bars.amounts(row.exact, layout.amounts, area.middle()))
   shapes.append(bars.difference(row.exact, layout.differences, area.middle()))
   shapes
+}
+
+fn draw_bridge_row(row: BridgeRow, middle: F64, layout: Columns) -> List<Html> {
+  var shapes = List<Html>()
+  font = Font { weight: if row.effect is none { :bold } else { :normal } }
+  if not row.division.is_empty() {
+    shapes.push(svg.text(row.division, layout.division.left, middle, font))
+  }
+
+  name = font.shorten(row.name, layout.account.width)
+  shapes.push(svg.text(name, layout.account.left, middle, font))
+
+  colored = Font { ..font, color: row.effect.map(each => Color.of(each)) else font.color }
+  (_, span) =
+    layout.figures.first_where(each => each.0 == row.column) else panic("every figure has a column")
+  shapes.push(svg.text(row.figure, span.right(), middle, colored, :end))
+
+  // The flag fits in the gap before the next column.
+  if row.effect is some(effect) and effect != :neutral {
+    shapes.push(draw_flag(effect, span.right() + flag_width, middle, colored))
+  }
+
+  if row.bar is some(bar) { shapes.push(bar.draw(layout.differences, middle)) }
+  shapes
+}
+
+fn draw_flag(effect: Effect, right: F64, middle: F64, font: Font) -> Html {
+  svg.text(flag(effect), right, middle, Font { ..font, size: 10.0 }, :end)
 }
 
 // Says the same as the color, for a page that's printed in gray.

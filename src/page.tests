@@ -1,7 +1,7 @@
 // Reads finished pages back, and compares what a reader would see with a plain model that's
 // worked out from the entries alone.
 import random { Rng }
-import ./companies { Company, Entry, Limit, Recipe }
+import ./companies { Company, Count, Entry, Limit, Recipe }
 import ./folding
 import ./ledger
 import ./model
@@ -240,6 +240,16 @@ test "all the divisions' bars and both axes are to scale, and colored by profit"
   unit: Unit,
 ) {
   (page, expected) = drawn(recipe, limit, unit)
+  (amounts, differences) = plotted(page, expected, unit)
+  expect is_one_scale(amounts) and is_one_scale(differences)
+}
+
+// Checks the statements' bars, and returns what they and the axes put on each of the two scales.
+fn plotted(
+  page: Page,
+  expected: [model.Row],
+  unit: Unit,
+) -> (List<(i128, F64)>, List<(i128, F64)>) {
   (amount_labels, difference_labels) = page.axes()
   var amounts = amount_labels.map(label => (label.cents(cents_in(unit)), label.number("x")))
   var differences = difference_labels.map(label => (label.cents(cents_in(unit)), label.number("x")))
@@ -272,7 +282,7 @@ test "all the divisions' bars and both axes are to scale, and colored by profit"
     }
   }
 
-  expect is_one_scale(amounts) and is_one_scale(differences)
+  (amounts, differences)
 }
 
 // ## Layout
@@ -332,10 +342,7 @@ fn random_name(edit rng: Rng) -> Text {
   name
 }
 
-test "every title can be read in full, beside its statement's first row" (
-  recipe: Recipe,
-  limit: Limit,
-) {
+fn with_long_names(recipe: Recipe) -> Company {
   var company = Company.of(recipe), rng = random.new(recipe.seed)
   var names = Map<Text, Text>()
   for edit entry in company.entries {
@@ -343,7 +350,14 @@ test "every title can be read in full, beside its statement's first row" (
   }
 
   for edit account in company.accounts { account.name.add(random_name(edit rng)) }
+  company
+}
 
+test "every title can be read in full, beside its statement's first row" (
+  recipe: Recipe,
+  limit: Limit,
+) {
+  company = with_long_names(recipe)
   page = page_of(company, limit, :ones)
   expected = model.rows_of(company, limit.rows())
   for at, row in page.rows {
@@ -407,4 +421,108 @@ test "the legend and the hatching give each color its meaning" {
   expect page.frame.any(
     each => each.source.contains("id=\"hatch-{effect}\"") and each.source.contains(color)
   )
+}
+
+// ## The bridge
+
+fn page_with_bridge(company: Company, limit: Limit, count: Count, unit: Unit) -> Page {
+  (chart, books) = company.books()
+  sheet = Sheet.of(folding.fit(company.statements(), limit.rows()), unit)
+  caption = Caption { title: "Test", currency: "USD", rates: Map() }
+  Page.of(draw(sheet, caption, Bridge.of(chart, books, count, unit)))
+}
+
+fn steps_on(page: Page) -> List<reader.BridgeRow> { page.bridge[1..page.bridge.size - 1] }
+
+test "the bridge has the model's steps, colored and flagged by their effect on profit" (
+  recipe: Recipe,
+  count: Count,
+  unit: Unit,
+) {
+  company = Company.of(recipe)
+  page = page_with_bridge(company, :tight(3), count, unit)
+  expected = model.bridge_of(company, count, cents_in(unit)).steps
+  expect steps_on(page).size == expected.size
+  for at, row in steps_on(page) {
+    step = expected[at]
+    expect (row.division.map(each => each.words()) else "") == step.division
+    expect row.name.words() == step.name and row.figure.words() == written(step.figure, unit, "+")
+    expect row.figure.attribute("fill") == color_for(step.gain)
+    heading = page.text(if step.name == "Currency" { "Currency" } else { "Operating" })
+    expect row.figure.number("x") == heading.number("x")
+    expect (row.flag is none) == (step.gain == 0)
+    if row.flag is some(flag) {
+      expect flag.words() == if step.gain > 0 { "F" } else { "U" }
+    }
+  }
+}
+
+test "the printed bridge closes, and its ends are the company's printed bottom line" (
+  recipe: Recipe,
+  limit: Limit,
+  count: Count,
+  unit: Unit,
+) {
+  company = Company.of(recipe)
+  page = page_with_bridge(company, limit, count, unit)
+  [budget, .., actual] = page.bridge else panic("two ends")
+  expect budget.figure.figure() + steps_on(page).sum(row => row.figure.figure())
+    == actual.figure.figure()
+
+  bottom_line = page.rows.first_where(row => row.account() == company.accounts[0].name)
+    else panic("a bottom line")
+  expect [budget.name.words(), actual.name.words()] == ["Budget", "Actual"]
+  expect [budget.figure, actual.figure].map(each => (each.words(), each.number("x")))
+    == bottom_line.figures[..2].map(each => (each.words(), each.number("x")))
+}
+
+test "the steps' bars follow on from zero, to the cent, on the statements' scale of differences" (
+  recipe: Recipe,
+  limit: Limit,
+  count: Count,
+  unit: Unit,
+) {
+  company = Company.of(recipe)
+  page = page_with_bridge(company, limit, count, unit)
+  (amounts, in_statements) = plotted(page, model.rows_of(company, limit.rows()), unit)
+  in_cents = model.bridge_of(company, count, 1).steps
+  var differences = copy in_statements, reached: i128 = 0
+  for at, row in steps_on(page) {
+    if row.name.words() == "Rounding" {
+      expect row.bars.is_empty()
+      continue
+    }
+
+    step = in_cents[at]
+    expect row.tooltip.contains("{step.name}: {written(step.figure, :exact, "+")} to ")
+    expect row.bars.size == Int(step.figure != 0)
+    for bar in row.bars {
+      is_hatched = bar.attribute("fill").starts_with("url(#hatch-")
+      expect is_hatched == (step.name == "Currency")
+      expect bar.attribute(if is_hatched { "stroke" } else { "fill" }) == color_for(step.gain)
+      expect is_near(bar.middle(), row.name.middle())
+      differences.append(ends(bar, reached, reached + step.figure))
+    }
+
+    reached += step.figure
+  }
+
+  expect is_one_scale(amounts) and is_one_scale(differences)
+  expect differences.all(((_, x)) => page.text("%").number("x") < x < page.frame[0].number("width"))
+}
+
+// The statements are folded so far that many of the drivers' divisions have no title.
+test "the bridge is above the statements, and each driver's division can be read in full" (
+  recipe: Recipe,
+  count: Count,
+  unit: Unit,
+) {
+  company = with_long_names(recipe)
+  page = page_with_bridge(company, :tight(3), count, unit)
+  expect page.bridge.filter_map(row => row.division.map(each => each.words()))
+    == model.drivers_of(company, count).0.map(driver => driver.division)
+  for row in page.bridge {
+    expect row.texts.all(text => page.is_legible(text))
+    expect row.name.middle() + 20.0 < page.rows[0].name.middle()
+  }
 }

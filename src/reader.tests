@@ -105,13 +105,44 @@ fn row_in(group: Str) -> Row {
 pub fn Row.division(self) -> Text { @tooltip.cut(',').0 }
 pub fn Row.account(self) -> Text { between(@tooltip, ", ", ": budget") }
 
+// A row of the bridge. Only a driver has a division.
+pub data BridgeRow {
+  tooltip: Text,
+  division: Element?,
+  name: Element,
+  figure: Element,
+  flag: Element?,
+  bars: List<Element>,
+  texts: List<Element>,
+}
+
+fn bridge_row_in(group: Str) -> BridgeRow {
+  elements = elements_in(group)
+  texts = elements.filter(each => each.is_a("text"))
+  labels = texts.count(each => each.attribute("text-anchor") == "start")
+  BridgeRow {
+    tooltip: between(group, "<title>", "</title>"),
+    division: if labels == 2 { texts[0] } else { none },
+    name: texts[labels - 1],
+    figure: texts[labels],
+    flag: texts.get(labels + 1),
+    bars: elements.filter(each => each.is_a("rect")),
+    texts,
+  }
+}
+
 // `frame` has all that's outside the rows, such as headings, axes and the legend.
-pub data Page { rows: List<Row>, frame: List<Element> }
+pub data Page { bridge: List<BridgeRow>, rows: List<Row>, frame: List<Element> }
 
 pub fn Page.of(picture: Str) -> Page {
   pieces = picture.split_text("<g>").list()
+  groups = pieces[1..].map(piece => piece.cut_text("</g>").0)
+
+  // A statement's row has at least a name and six figures.
+  first_row = groups.find_where(group => group.count("<text ") >= 7) else panic("a statement")
   Page {
-    rows: pieces[1..].map(piece => row_in(piece.cut_text("</g>").0)),
+    bridge: groups[..first_row].map(group => bridge_row_in(group)),
+    rows: groups[first_row..].map(group => row_in(group)),
     frame: pieces.flat_map(piece => elements_in(piece.cut_text("</g>").1 else piece)),
   }
 }
@@ -136,7 +167,9 @@ pub fn Page.rate_lines(self) -> List<Element> {
 // Whether this text is inside the page's edges, and clear of all other text.
 pub fn Page.is_legible(self, text: Element) -> Bool {
   area = text.area()
-  all = @texts() + @rows.flat_map(row => [row.name, row.percent] + row.figures)
+  all = @texts()
+    + @rows.flat_map(row => [row.name, row.percent] + row.figures)
+    + @bridge.flat_map(row => row.texts)
   0.0 < area.x
     and area.right() < @frame[0].number("width")
     and 0.0 < area.y

@@ -1,0 +1,69 @@
+// Turns the bridge into the rows that are drawn above the statements.
+import ./bars { Segment }
+import ./bridge { Bridge, Step }
+import ./columns { Figure }
+import ./money { Cents }
+import ./variance { Effect }
+import ./wording
+
+// Each row has one figure, in the column that names it.
+pub data BridgeRow {
+  division: Text = "",
+  name: Text,
+  column: Figure,
+  figure: Text,
+  effect: Effect? = none,  // none for the budget and the actual amount
+  bar: Segment? = none,
+  tooltip: Text,
+}
+
+pub fn rows_of(bridge: Bridge) -> List<BridgeRow> {
+  var rows: List<BridgeRow> = [end_row(bridge, :budget, bridge.rounded.budget, bridge.exact.budget)]
+  var reached: Cents = 0
+  for step in bridge.steps {
+    rows.push(step_row(bridge, step, reached))
+    reached += step.exact
+  }
+
+  rows.push(end_row(bridge, :actual, bridge.rounded.actual, bridge.exact.actual))
+  rows
+}
+
+fn end_row(bridge: Bridge, column: Figure, rounded: i128, exact: Cents) -> BridgeRow {
+  BridgeRow {
+    name: column.heading,
+    column,
+    figure: wording.amount(rounded, bridge.unit),
+    tooltip: "{bridge.bottom_line.name}: {column.name} {wording.amount(exact, :exact)}",
+  }
+}
+
+fn step_row(bridge: Bridge, step: Step, start: Cents) -> BridgeRow {
+  is_currency = step.cause is :currency
+  bar = Segment {
+    start,
+    end: start + step.exact,
+    effect: bridge.exact.effect(step.exact),
+    is_hatched: is_currency,
+  }
+
+  BridgeRow {
+    division: if step.cause is :driver(division, _) { division } else { "" },
+    name: step.cause.name(),
+    column: if is_currency { :currency } else { :operating },
+    figure: wording.change(step.rounded, bridge.unit),
+    effect: if step.cause is :rounding { :neutral } else { bridge.rounded.effect(step.rounded) },
+    bar: if step.exact == 0 { none } else { bar },
+    tooltip: tooltip(bridge, step),
+  }
+}
+
+// The full names and the exact figure.
+fn tooltip(bridge: Bridge, step: Step) -> Text {
+  change = "{wording.change(step.exact, :exact)} to {bridge.bottom_line.name}"
+  match step.cause {
+    :driver(division, account) => "{division}, {account.name}: {change}"
+    :others(_) | :currency => "{step.cause.name()}: {change}"
+    :rounding => "Rounding: what makes the printed figures add up"
+  }
+}
