@@ -1,6 +1,7 @@
 // The steps from the whole company's budget to its actual result.
 import ./accounts { Account, Chart }
 import ./drivers { Driver, DriverLimit, Ranking }
+import ./folding { RowLimit }
 import ./ledger { Ledger }
 import ./money { Amounts, Cents, Kind }
 import ./variance { Figures, Unit }
@@ -20,6 +21,15 @@ pub type Bridge {
   pub readonly rounded: Figures,  // and in the bridge's unit
   pub readonly steps: List<Step>,
   pub readonly unit: Unit,
+}
+
+// Besides its drivers, a bridge may need rows for the budget, the others, currency, rounding and
+// the actual amount.
+const other_rows = 5
+
+// The rows that a bridge leaves for the statements. It's none if they're too few.
+pub fn rows_left(rows: RowLimit, limit: DriverLimit) -> RowLimit? {
+  RowLimit.of(try (rows - limit).checked_sub(other_rows))
 }
 
 pub fn Bridge.of(chart: Chart, books: Ledger, limit: DriverLimit, unit: Unit) -> Bridge {

@@ -4,6 +4,8 @@ import io
 import system
 import unicode
 import ./accounts { Chart }
+import ./bridge { Bridge }
+import ./drivers { DriverLimit }
 import ./folding { RowLimit }
 import ./input { Problem }
 import ./ledger { Ledger }
@@ -14,14 +16,15 @@ import ./variance { Unit }
 
 // Draws an income statement against its budget, as one SVG page.
 data Options {
-  accounts: cli.File,                     // CSV of account,name,parent,kind
-  amounts: cli.File,                      // CSV of division,account,currency,budget,actual
-  rates: cli.File,                        // CSV of currency,planned,actual
-  currency: Currency,                     // the currency to report in, such as USD
+  accounts: cli.File,  // CSV of account,name,parent,kind
+  amounts: cli.File,  // CSV of division,account,currency,budget,actual
+  rates: cli.File,  // CSV of currency,planned,actual
+  currency: Currency,  // the currency to report in, such as USD
   title: Text = "Actual against budget",  // the page's heading
-  rows: RowLimit = 60,                    // the most rows that the page may have
-  unit: Unit?,                            // what to round figures to, if not by their size
-  out: cli.File?,                         // save the page here, and don't print it
+  rows: RowLimit = 60,  // the most rows that the page may have
+  unit: Unit?,  // what to round figures to, if not by their size
+  bridge: DriverLimit?,  // draw a bridge from budget to actual that names N drivers
+  out: cli.File?,  // save the page here, and don't print it
 }
 
 type Currency = Text where not unicode.trim(it).is_empty(), "can't be blank"
@@ -52,17 +55,23 @@ fn fitted_statements(chart: Chart, books: Ledger, rows: RowLimit) -> List<Statem
   folding.fit(statements.build(chart, books), rows)
 }
 
+fn statement_rows(options: Options) -> RowLimit {
+  limit = options.bridge else return options.rows
+  bridge.rows_left(options.rows, limit) else fail cli.invalid(
+    "variance",
+    "--rows must be at least 8 more than --bridge, to leave 3 for the statements",
+  )
+}
+
 fn draw(options: Options) -> Text {
+  rows = statement_rows(options)
   currency = unicode.trim(options.currency)
   chart = parse_file(options.accounts, text => accounts.parse(text))
   rates = parse_file(options.rates, text => ledger.parse_rates(text, currency))
   books = parse_file(options.amounts, text => ledger.parse_amounts(text, chart, rates))
-  fitted = fitted_statements(chart, books, options.rows)
-  page.draw(Sheet.of(fitted, options.unit), Caption {
-    title: options.title,
-    currency,
-    rates: books.rates_used,
-  })
+  sheet = Sheet.of(fitted_statements(chart, books, rows), options.unit)
+  caption = Caption { title: options.title, currency, rates: books.rates_used }
+  page.draw(sheet, caption, options.bridge.map(limit => Bridge.of(chart, books, limit, sheet.unit)))
 }
 
 fn run(options: Options) {

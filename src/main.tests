@@ -1,6 +1,6 @@
 // These tests run the real main on a simulated machine.
 import server/scenarios { CommandResult, check_all_or_nothing, read_file, run_command, write_file }
-import ./companies { Company, Limit, Recipe }
+import ./companies { Company, Count, Limit, Recipe }
 import ./reader { Page }
 import ./samples
 
@@ -228,6 +228,11 @@ test "a wrong command line is refused" with scenarios {
     ("accounts amounts rates", "--currency is needed"),
     ("accounts amounts lost -c USD", "no such file or folder"),
     ("accounts amounts rates -c USD --rows 2", "--rows"),
+    ("accounts amounts rates -c USD --bridge 0", "--bridge"),
+    ("accounts amounts rates -c USD --bridge 1.5", "--bridge"),
+    ("accounts amounts rates -c USD --bridge 2 --rows 9", "--rows"),
+    ("accounts amounts rates -c USD --bridge 53", "--rows"),
+    ("accounts amounts rates -c USD --bridge 9223372036854775807 --rows 3", "--rows"),
     ("accounts amounts rates -c USD -o ./amounts", "--out is one of the inputs"),
   )
 
@@ -241,5 +246,87 @@ test "whatever fails, the saved page is the old one or the new one" with scenari
   with_files(() => {
     write_file("page.svg", "last month")
     check_all_or_nothing("{command} --rows 3 -o page.svg")
+  })
+}
+
+// ## The bridge
+
+const profit_accounts = """
+  account,name,parent,kind
+  profit,Profit,,income
+  sales,Sales,profit,income
+  costs,Costs,profit,expense
+  wages,Wages,costs,expense
+  rent,Rent,costs,expense
+  """
+
+const three_divisions = """
+  East,sales,USD,1000,1040
+  East,wages,USD,400,470
+  East,rent,USD,100,100
+  Europe,sales,EUR,2000,1900
+  Europe,wages,EUR,800,790
+  Europe,rent,EUR,200,205
+  Japan,sales,JPY,500000,500000
+  """
+
+fn run_on(accounts: Str, amounts: Str, options: Str) -> CommandResult {
+  write_file("accounts", accounts)
+  write_file("amounts", samples.amounts_header + amounts)
+  write_file("rates", "currency,planned,actual\nEUR,1.10,1.20\nJPY,0.007,0.006\n")
+  run_command("{command} {options}")
+}
+
+test "a bridge of two drivers leaves four of eleven rows for the statements" with scenarios {
+  with_files(() => {
+    expect run_on(profit_accounts, three_divisions, "--bridge 2 --rows 11 -o page.svg")
+      == CommandResult {}
+    drawn = Page.of(read_file("page.svg") else panic("it was saved"))
+    expect drawn.bridge.map(row => row.texts.map(text => text.words()).join(" ")) == [
+      "Budget 5,100",
+      "Europe Sales −110 U",
+      "East Wages −70 U",
+      "3 others +46 F",
+      "Currency −410 U",
+      "Actual 4,556",
+    ]
+
+    expect drawn.rows.map(row => row.division()) == ["All divisions", "East", "Europe", "Japan"]
+
+    // The axis says which amount each bar ends at, to the nearest half.
+    [leftmost, ..] = drawn.axes().1 else panic("a label")
+    zero = (drawn.axes().1.first_where(label => label.words() == "0") else panic("a 0")).number("x")
+    dollar = (leftmost.number("x") - zero) / F64(leftmost.figure())
+    ends = drawn.bridge.flat_map(row => row.bars.map(bar => {
+      end = bar.number("x") + if row.figure.figure() > 0 { bar.number("width") } else { 0.0 }
+      (2.0 * (end - zero) / dollar).round() / 2.0
+    }))
+
+    expect ends == [-110.0, -180.0, -134.5, -544.0]
+  })
+}
+
+test "under a bridge, the statements fold and choose the unit as they would in the rows left" (
+  recipe: Recipe,
+  limit: Limit,
+  count: Count,
+) with scenarios {
+  company = Company.of(recipe)
+  with_files(() => {
+    write_file("accounts", company.accounts_csv())
+    write_file("amounts", company.amounts_csv())
+    write_file("rates", company.rates_csv())
+    rows = limit.rows() + count + 5
+    bridged = Page.of(run_command("{command} --bridge {count} --rows {rows}").stdout)
+    [with_bridge, without] = [
+      bridged,
+      Page.of(run_command("{command} --rows {limit.rows()}").stdout),
+    ].map(each => each.rows.map(row => (row.tooltip, row.figures.map(figure => figure.words()))))
+      else panic("two")
+
+    expect with_bridge == without and bridged.bridge.size <= count + 5
+    bottom_line = bridged.rows.first_where(row => row.account() == company.accounts[0].name)
+      else panic("a bottom line")
+    expect bridged.bridge[0].figure.words() == bottom_line.figures[0].words()
   })
 }
