@@ -98,7 +98,7 @@ fn draw_section(
 fn draw_bridge(bridge: [BridgeRow], top: F64, layout: Columns, axes: [Axis]) -> List<Html> {
   rows = List.filled_by(bridge.size, at => {
     row = bridge[at]
-    svg.group(row.tooltip, draw_bridge_row(row, row_area(layout, top, at).middle(), layout))
+    svg.group(row.tooltip, draw_bridge_row(row, row_area(layout, top, at), layout))
   })
 
   framed("Bridge", rows, top, layout, axes)
@@ -167,8 +167,10 @@ fn draw_row(row: Row, area: Area, layout: Columns, unit: Unit) -> List<Html> {
   shapes
 }
 
-fn draw_bridge_row(row: BridgeRow, middle: F64, layout: Columns) -> List<Html> {
-  var shapes = List<Html>()
+fn draw_bridge_row(row: BridgeRow, area: Area, layout: Columns) -> List<Html> {
+  // Most of the row is empty, so a line leads the eye from its name to its figure and its bar.
+  var shapes: List<Html> = [svg.horizontal_rule(area.x, area.right(), area.y, :grid)]
+  middle = area.middle()
   font = Font { weight: if row.effect is none { :bold } else { :normal } }
   if not row.division.is_empty() {
     shapes.push(svg.text(row.division, layout.division.left, middle, font))

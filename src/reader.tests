@@ -126,7 +126,7 @@ fn bridge_row_in(group: Str) -> BridgeRow {
     name: texts[labels - 1],
     figure: texts[labels],
     flag: texts.get(labels + 1),
-    bars: elements.filter(each => each.is_a("rect")),
+    bars: elements.filter(each => each.is_a("rect") and each.number("height") > 1.0),
     texts,
   }
 }
