@@ -51,6 +51,16 @@ pub spec fn Chart.is_within(self, account: Size, top: Size) -> Bool {
 
 pub fn Chart.find(self, id: Str) -> Size? { try @positions.get(id) }
 
+// The names that more than one account has.
+pub fn Chart.shared_names(self) -> Set<Text> {
+  var seen = Set<Text>(), repeated = Set<Text>()
+  for account in @accounts {
+    if seen.has(account.name) { repeated.add(account.name) } else { seen.add(account.name) }
+  }
+
+  repeated
+}
+
 data Declared { id: Text, parent: Text?, name: Text, kind: Kind, line: Int }
 
 fn Declared.at_level(self, level: Int) -> Account {

@@ -21,6 +21,7 @@ pub type Bridge {
   pub readonly rounded: Figures,  // and in the bridge's unit
   pub readonly steps: List<Step>,
   pub readonly unit: Unit,
+  pub readonly shared_names: Set<Text>,  // those that don't say which account is meant
 }
 
 // Besides its drivers, a bridge may need rows for the budget, the others, currency, rounding and
@@ -56,7 +57,7 @@ pub fn Bridge.of(chart: Chart, books: Ledger, limit: DriverLimit, unit: Unit) ->
     steps.push(Step { cause: :rounding, exact: 0, rounded: gap })
   }
 
-  Bridge { bottom_line, exact, rounded, steps, unit }
+  Bridge { bottom_line, exact, rounded, steps, unit, shared_names: chart.shared_names() }
 }
 
 fn total_of(books: Ledger) -> Amounts {

@@ -109,7 +109,10 @@ pub fn Columns.of(sheet: Sheet, bridge: [BridgeRow]) -> Columns {
   }
 }
 
-fn label_width(row: BridgeRow) -> F64 { min(bold_width(row.name), max_account_width) }
+// A code is never cut short, since it's all that tells two accounts apart.
+fn label_width(row: BridgeRow) -> F64 {
+  min(bold_width(row.name), max_account_width) + bold_width(row.code)
+}
 
 // Adds columns to the right of `after`, and returns the last. A figure is never cut short, so the
 // page grows instead.

@@ -330,3 +330,15 @@ test "under a bridge, the statements fold and choose the unit as they would in t
     expect bridged.bridge[0].figure.words() == bottom_line.figures[0].words()
   })
 }
+
+test "a long code widens the page, even if the namesake is a subtotal or is unused" with scenarios {
+  code = "6400-".repeat(40)
+  namesake = each("all,Travel,profit,expense\n", "all,All,profit,expense\nx,Travel,all,expense\n")
+  chart = "account,name,parent,kind\nprofit,,,income\n{namesake}{code},Travel,all,expense\n"
+  with_files(() => {
+    drawn = Page.of(run_on(chart, "East,{code},USD,1,2\n", "--bridge 1").stdout)
+    label = drawn.bridge[1].name
+    expect label.words() == "Travel [{code}]" and drawn.is_legible(label)
+    expect label.area().right() < drawn.bridge[0].figure.area().x
+  })
+}

@@ -176,8 +176,8 @@ fn draw_bridge_row(row: BridgeRow, area: Area, layout: Columns) -> List<Html> {
     shapes.push(svg.text(row.division, layout.division.left, middle, font))
   }
 
-  name = font.shorten(row.name, layout.account.width)
-  shapes.push(svg.text(name, layout.account.left, middle, font))
+  name = font.shorten(row.name, layout.account.width - font.width(row.code))
+  shapes.push(svg.text(name + row.code, layout.account.left, middle, font))
 
   colored = Font { ..font, color: row.effect.map(each => Color.of(each)) else font.color }
   (_, span) =

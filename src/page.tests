@@ -526,3 +526,28 @@ test "the bridge is above the statements, and each driver's division can be read
     expect row.name.middle() + 20.0 < page.rows[0].name.middle()
   }
 }
+
+test "a driver's code is shown in full, exactly when another account has its name" (
+  recipe: Recipe,
+  count: Count,
+) {
+  var company = with_long_names(recipe), rng = random.new(recipe.seed)
+  for at in 1..company.accounts.size {
+    if rng.chance(0.3) {
+      company.accounts[at].name = company.accounts[rng.below(at)].name
+    }
+  }
+
+  page = page_with_bridge(company, :tight(3), count, :ones)
+  for at, driver in model.drivers_of(company, count).0 {
+    name = company.accounts[driver.account].name
+    is_shared = company.accounts.count(each => each.name == name) > 1
+    code = if is_shared { " [{driver.account}]" } else { "" }
+    label = steps_on(page)[at].name
+    shown = label.words().strip_suffix(code) else panic("the code is whole")
+    expect shown == name
+      or (shown.size > 15 and shown.ends_with("…") and name.starts_with(shown.trim_suffix("…")))
+    expect steps_on(page)[at].tooltip.starts_with("{driver.division}, {name}{code}: ")
+    expect label.area().right() < page.rows[0].figures[0].area().x
+  }
+}

@@ -1,4 +1,5 @@
 // Turns the bridge into the rows that are drawn above the statements.
+import ./accounts { Account }
 import ./bars { Segment }
 import ./bridge { Bridge, Step }
 import ./columns { Figure }
@@ -10,6 +11,7 @@ import ./wording
 pub data BridgeRow {
   division: Text = "",
   name: Text,
+  code: Text = "",  // follows the name, which may be cut short without it
   column: Figure,
   figure: Text,
   effect: Effect? = none,  // none for the budget and the actual amount
@@ -50,6 +52,7 @@ fn step_row(bridge: Bridge, step: Step, start: Cents) -> BridgeRow {
   BridgeRow {
     division: if step.cause is :driver(division, _) { division } else { "" },
     name: step.cause.name(),
+    code: if step.cause is :driver(_, account) { code_for(bridge, account) } else { "" },
     column: if is_currency { :currency } else { :operating },
     figure: wording.change(step.rounded, bridge.unit),
     effect: if step.cause is :rounding { :neutral } else { bridge.rounded.effect(step.rounded) },
@@ -58,11 +61,15 @@ fn step_row(bridge: Bridge, step: Step, start: Cents) -> BridgeRow {
   }
 }
 
+fn code_for(bridge: Bridge, account: Account) -> Text {
+  if bridge.shared_names.has(account.name) { " [{account.id}]" } else { "" }
+}
+
 // The full names and the exact figure.
 fn tooltip(bridge: Bridge, step: Step) -> Text {
   change = "{wording.change(step.exact, :exact)} to {bridge.bottom_line.name}"
   match step.cause {
-    :driver(division, account) => "{division}, {account.name}: {change}"
+    :driver(division, account) => "{division}, {account.name}{code_for(bridge, account)}: {change}"
     :others(_) | :currency => "{step.cause.name()}: {change}"
     :rounding => "Rounding: what makes the printed figures add up"
   }
