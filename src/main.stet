@@ -6,6 +6,7 @@ import unicode
 import ./accounts { Chart }
 import ./bridge { Bridge }
 import ./drivers { DriverLimit }
+import ./export
 import ./folding { RowLimit }
 import ./input { Problem }
 import ./ledger { Ledger }
@@ -24,6 +25,7 @@ data Options {
   rows: RowLimit = 60,  // the most rows that the page may have
   unit: Unit?,  // what to round figures to, if not by their size
   bridge: DriverLimit?,  // draw a bridge from budget to actual that names N drivers
+  csv: Bool,  // give the bridge as CSV, in place of the page
   out: cli.File?,  // save the page here, and don't print it
 }
 
@@ -63,15 +65,31 @@ fn statement_rows(options: Options) -> RowLimit {
   )
 }
 
+fn read_books(options: Options) -> (Chart, Ledger) {
+  claim if succeeds {
+    result.1.uses_only_leaves(result.0) and not result.1.divisions.is_empty()
+  }
+
+  chart = parse_file(options.accounts, text => accounts.parse(text))
+  rates =
+    parse_file(options.rates, text => ledger.parse_rates(text, unicode.trim(options.currency)))
+  books = parse_file(options.amounts, text => ledger.parse_amounts(text, chart, rates))
+  (chart, books)
+}
+
 fn draw(options: Options) -> Text {
   rows = statement_rows(options)
-  currency = unicode.trim(options.currency)
-  chart = parse_file(options.accounts, text => accounts.parse(text))
-  rates = parse_file(options.rates, text => ledger.parse_rates(text, currency))
-  books = parse_file(options.amounts, text => ledger.parse_amounts(text, chart, rates))
+  (chart, books) = read_books(options)
   sheet = Sheet.of(fitted_statements(chart, books, rows), options.unit)
+  currency = unicode.trim(options.currency)
   caption = Caption { title: options.title, currency, rates: books.rates_used }
   page.draw(sheet, caption, options.bridge.map(limit => Bridge.of(chart, books, limit, sheet.unit)))
+}
+
+fn bridge_csv(options: Options) -> Text {
+  limit = options.bridge else fail cli.invalid("variance", "--csv needs --bridge")
+  (chart, books) = read_books(options)
+  export.to_csv(Bridge.of(chart, books, limit, options.unit else :exact))
 }
 
 fn run(options: Options) {
@@ -83,8 +101,8 @@ fn run(options: Options) {
     }
   }
 
-  picture = draw(options)
-  io.save_or_print(options.out?.path(), add => add(picture))
+  output = if options.csv { bridge_csv(options) } else { draw(options) }
+  io.save_or_print(options.out?.path(), add => add(output))
 }
 
 fn main() -> u8 {

@@ -233,6 +233,7 @@ test "a wrong command line is refused" with scenarios {
     ("accounts amounts rates -c USD --bridge 2 --rows 9", "--rows"),
     ("accounts amounts rates -c USD --bridge 53", "--rows"),
     ("accounts amounts rates -c USD --bridge 9223372036854775807 --rows 3", "--rows"),
+    ("accounts amounts rates -c USD --csv", "--bridge"),
     ("accounts amounts rates -c USD -o ./amounts", "--out is one of the inputs"),
   )
 
@@ -340,5 +341,108 @@ test "a long code widens the page, even if the namesake is a subtotal or is unus
     label = drawn.bridge[1].name
     expect label.words() == "Travel [{code}]" and drawn.is_legible(label)
     expect label.area().right() < drawn.bridge[0].figure.area().x
+  })
+}
+
+fn printed_csv(lines: [Str]) -> CommandResult {
+  CommandResult { stdout: "step,division,account,name,amount\n{lines.join("\n")}\n" }
+}
+
+test "--csv prints or saves the bridge, in cents" with scenarios {
+  expected = printed_csv([
+    "budget,,profit,Profit,5100.00",
+    "driver,Europe,sales,Sales,-110.00",
+    "driver,East,wages,Wages,-70.00",
+    "others,,,3 others,45.50",
+    "currency,,,Currency,-409.50",
+    "actual,,profit,Profit,4556.00",
+  ])
+
+  with_files(() => {
+    expect run_on(profit_accounts, three_divisions, "--bridge 2 --csv") == expected
+    expect run_command("{command} --bridge 2 --csv -o bridge.csv") == CommandResult {}
+    expect read_file("bridge.csv") == expected.stdout
+  })
+}
+
+test "in thousands, the CSV has a step for rounding" with scenarios {
+  amounts = """
+    East,sales,USD,10400,12600
+    East,wages,USD,5400,3800
+    West,sales,USD,8000,6700
+    West,wages,USD,3000,3100
+    West,rent,USD,1000,1200
+    """
+
+  with_files(() => {
+    expect run_on(profit_accounts, amounts, "--bridge 3 --csv --unit thousands") == printed_csv([
+      "budget,,profit,Profit,9",
+      "driver,East,sales,Sales,3",
+      "driver,East,wages,Wages,1",
+      "driver,West,sales,Sales,-1",
+      "others,,,2 others,0",
+      "currency,,,Currency,0",
+      "rounding,,,Rounding,-1",
+      "actual,,profit,Profit,11",
+    ])
+  })
+}
+
+test "the CSV settles ties, names a single leftover, and quotes names" with scenarios {
+  chart = "account,name,parent,kind\nprofit,,,income\n"
+    + "rent,\"Rent, \"\"net\"\"\",profit,expense\nsales,Sales,profit,income\n"
+  amounts = """
+    "West, Inc",sales,USD,100,130
+    East,sales,USD,100,119
+    "WEST, INC",rent,USD,50,80
+    East,sales,EUR,100,110
+    East,rent,USD,40,51
+    East,rent,EUR,20,10
+    """
+
+  with_files(() => {
+    expect run_on(chart, amounts, "--bridge 2 --csv") == printed_csv([
+      "budget,,profit,profit,198.00",
+      `driver,"West, Inc",rent,"Rent, ""net""",-30.00`,
+      `driver,"West, Inc",sales,Sales,30.00`,
+      "driver,East,sales,Sales,30.00",
+      "currency,,,Currency,10.00",
+      "actual,,profit,profit,238.00",
+    ])
+  })
+}
+
+test "an overspend is a positive step if the bottom line is an expense" with scenarios {
+  chart = "account,name,parent,kind\ncost,Net cost,,expense\n"
+    + "wages,Wages,cost,expense\ngrants,Grants,cost,income\n"
+  amounts = "Lab,wages,EUR,1000,1050.50\nLab,grants,USD,300,380\n"
+  with_files(() => {
+    expect run_on(chart, amounts, "--bridge 5 --csv") == printed_csv([
+      "budget,,cost,Net cost,800.00",
+      "driver,Lab,grants,Grants,-80.00",
+      "driver,Lab,wages,Wages,55.55",
+      "currency,,,Currency,105.05",
+      "actual,,cost,Net cost,880.60",
+    ])
+  })
+}
+
+test "a bridge may have no drivers, and --csv ignores --rows" with scenarios {
+  amounts = "Japan,sales,JPY,500000,500000\nJapan,wages,JPY,450000,450000\n"
+  with_files(() => {
+    expect run_on(profit_accounts, amounts, "--bridge 3 --csv --unit ones --rows 3")
+      == printed_csv([
+        "budget,,profit,Profit,350",
+        "currency,,,Currency,-50",
+        "actual,,profit,Profit,300",
+      ])
+  })
+}
+
+test "the CSV adds no code to a name that two accounts have" with scenarios {
+  chart = profit_accounts + "\nlease,Rent,costs,expense\n"
+  with_files(() => {
+    expect run_on(chart, "East,lease,USD,1,3\n", "--bridge 1 --csv").stdout
+      .contains("\ndriver,East,lease,Rent,-2.00\n")
   })
 }

@@ -4,10 +4,17 @@ import ./variance { Unit }
 // What stands in for a percentage that's withheld.
 pub const not_meaningful = "n/m"
 
+fn digits(size: i128, unit: Unit) -> Text {
+  if unit == :exact { "{size / 100}.{Int(size % 100).zero_pad(2)}" } else { "{size}" }
+}
+
 pub fn amount(figure: i128, unit: Unit) -> Text {
-  size = figure.abs()
-  digits = if unit == :exact { "{size / 100}.{Int(size % 100).zero_pad(2)}" } else { "{size}" }
-  "{if figure < 0 { "−" } else { "" }}{digits.with_commas()}"
+  "{if figure < 0 { "−" } else { "" }}{digits(figure.abs(), unit).with_commas()}"
+}
+
+// An amount for a spreadsheet to read.
+pub fn plain(figure: i128, unit: Unit) -> Text {
+  "{if figure < 0 { "-" } else { "" }}{digits(figure.abs(), unit)}"
 }
 
 pub fn change(figure: i128, unit: Unit) -> Text {

@@ -3,6 +3,7 @@ import ./money { Amounts }
 expect amount(1_234_567, :thousands) == "1,234,567"
 expect amount(-123_405, :exact) == "−1,234.05"
 expect amount(-5, :exact) == "−0.05"
+expect [plain(-5, :exact), plain(0, :exact), plain(1200, :ones)] == ["-0.05", "0.00", "1200"]
 expect [change(1200, :ones), change(0, :ones), change(-7, :ones)] == ["+1,200", "0", "−7"]
 expect unit_name("USD", :ones) == "USD" and unit_name("EUR", :millions) == "EUR millions"
 
