@@ -3,6 +3,7 @@
 set -eu
 
 draw() { "$PROGRAM" accounts.csv amounts.csv rates.csv -c USD -o page.svg "$@"; }
+list() { "$PROGRAM" accounts.csv amounts.csv rates.csv -c USD --csv -o bridge.csv "$@"; }
 rows() { grep -c '^<g>' page.svg; }
 
 # 200 divisions that each use 2,500 accounts. Every entry is 2 euros over a budget of 100.
@@ -24,6 +25,14 @@ draw --rows 1000
 test "$(rows)" -ge 999
 test "$(rows)" -le 1000
 
+# All 500,000 are drivers, and they all tie.
+draw --bridge 10
+test "$(rows)" -eq 59
+grep -q '>499990 others<' page.svg
+list --bridge 9223372036854775807
+test "$(grep -c '^driver,.*,2\.00$' bridge.csv)" -eq 500000
+test "$(sed -n '4p;500002p' bridge.csv | tr '\n' ' ')" = 'driver,d0,a1,a1,2.00 driver,d199,a2499,a2499,2.00 '
+
 # The deepest tree, fully open, with the largest amounts at a rate that takes them to the limit.
 printf 'currency,planned,actual\nXXX,0.000000000001,542.101086242752\n' > rates.csv
 awk 'BEGIN {
@@ -38,6 +47,10 @@ END
 draw --rows 9223372036854775807 --unit exact
 test "$(rows)" -eq 3000
 grep -q '>9,999,999,999,999,995,996.99<' page.svg
+draw --bridge 1 --unit exact
+grep -q '>Bridge<' page.svg
+list --bridge 1
+grep -q '^actual,,0,0,9999999999999995996.99$' bridge.csv
 
 # At the largest rate they're refused, and don't overflow.
 printf 'currency,planned,actual\nXXX,0.000000000001,9223372.036854775807\n' > rates.csv
