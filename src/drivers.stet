@@ -1,6 +1,6 @@
 // Finds the accounts that moved the bottom line, and ranks them across all the divisions.
 import ./accounts { Chart }
-import ./ledger { Ledger }
+import ./ledger { Balances, Ledger, sum_of }
 import ./money { Unrounded }
 
 // How many drivers to name.
@@ -18,9 +18,49 @@ pub data Driver {
 // What its operating difference adds to profit.
 pub fn Driver.gain(self) -> Unrounded { @constant - @budget }
 
+spec fn size_of(driver: Driver) -> Int {
+  max(driver.constant - driver.budget, driver.budget - driver.constant)
+}
+
+// Whether the ledger has this account, with these amounts, and they differ.
+spec fn is_driver(driver: Driver, books: Ledger) -> Bool {
+  driver.division < books.divisions.size
+    and is_driver_in(driver, books.divisions.entry_list()[driver.division].value)
+}
+
+spec fn is_driver_in(driver: Driver, balances: Balances) -> Bool {
+  balances.get(driver.account) is some(amounts)
+    and driver.budget == amounts.budget
+    and driver.constant == amounts.constant
+    and amounts.constant != amounts.budget
+}
+
 pub data Ranking { named: List<Driver>, others: List<Driver> }
 
 pub fn Ranking.of(chart: Chart, books: Ledger, limit: DriverLimit) -> Ranking {
+  // Every driver is counted once, and nothing else is.
+  claim every driver: Driver {
+    (result.named + result.others).count_of(driver) == Int(is_driver(driver, books))
+  }
+
+  claim (result.named + result.others).sum(driver => driver.constant - driver.budget)
+    == books.total(:constant) - books.total(:budget)
+
+  // The largest are named, in order.
+  claim every named in result.named {
+    every other in result.others { size_of(other) <= size_of(named) }
+  }
+
+  claim every at in 1..result.named.size {
+    size_of(result.named[at]) <= size_of(result.named[at - 1])
+  }
+
+  claim if result.others.is_empty() {
+    result.named.size <= limit + 1
+  } else {
+    result.named.size == limit and result.others.size >= 2
+  }
+
   var named = drivers_in(books).sorted_by(driver => {
     (-driver.gain().abs(), driver.division, chart.accounts[driver.account].line)
   })
@@ -31,14 +71,47 @@ pub fn Ranking.of(chart: Chart, books: Ledger, limit: DriverLimit) -> Ranking {
 }
 
 fn drivers_in(books: Ledger) -> List<Driver> {
-  var drivers = List<Driver>(), division: Size = 0
-  for _, balances in books.divisions {
-    for account, amounts in balances {
-      if amounts.constant == amounts.budget { continue }
-      drivers.push(Driver { division, account, budget: amounts.budget, constant: amounts.constant })
+  claim every driver: Driver { result.count_of(driver) == Int(is_driver(driver, books)) }
+  claim result.sum(driver => driver.constant - driver.budget)
+    == books.total(:constant) - books.total(:budget)
+
+  var drivers = List<Driver>()
+  for division, entry in books.divisions.entry_list() {
+    invariant every driver: Driver {
+      drivers.count_of(driver) == Int(driver.division < division and is_driver(driver, books))
     }
 
-    division += 1
+    invariant drivers.sum(driver => driver.constant - driver.budget)
+      == books.divisions.entry_list()[..division].sum(each => sum_of(each.value, :constant))
+        - books.divisions.entry_list()[..division].sum(each => sum_of(each.value, :budget))
+
+    drivers.append(drivers_of(division, entry.value))
+  }
+
+  drivers
+}
+
+fn drivers_of(division: Size, balances: Balances) -> List<Driver> {
+  claim every driver: Driver {
+    result.count_of(driver) == Int(driver.division == division and is_driver_in(driver, balances))
+  }
+
+  claim result.sum(driver => driver.constant - driver.budget)
+    == sum_of(balances, :constant) - sum_of(balances, :budget)
+
+  var drivers = List<Driver>()
+  for account, amounts in balances {
+    invariant every driver: Driver {
+      is_done = driver.division == division and not _rest.has(driver.account)
+      drivers.count_of(driver) == Int(is_done and is_driver_in(driver, balances))
+    }
+
+    invariant drivers.sum(driver => driver.constant - driver.budget)
+        + _rest.entry_list().sum(entry => entry.value.constant - entry.value.budget)
+      == sum_of(balances, :constant) - sum_of(balances, :budget)
+
+    if amounts.constant == amounts.budget { continue }
+    drivers.push(Driver { division, account, budget: amounts.budget, constant: amounts.constant })
   }
 
   drivers
