@@ -3,8 +3,10 @@ import ./accounts { Account, Chart }
 import ./drivers { Driver, DriverLimit, Ranking }
 import ./folding { RowLimit }
 import ./ledger { Ledger }
-import ./money { Amounts, Cents, Kind }
-import ./variance { Figures, Unit }
+import ./money { Amounts, Basis, Cents, Kind }
+import ./variance { Figures, Unit, is_nearest }
+
+part proofs/bridge
 
 pub type Cause = driver(division: Text, account: Account) | others(Int) | currency | rounding
 
@@ -23,6 +25,7 @@ pub type Bridge {
   pub readonly unit: Unit,
   pub readonly shared_names: Set<Text>,  // those that don't say which account is meant
 }
+  claim @rounded.budget + @steps.sum(step => step.rounded) == @rounded.actual
 
 // Besides its drivers, a bridge may need rows for the budget, the others, currency, rounding and
 // the actual amount.
@@ -30,10 +33,66 @@ const other_rows = 5
 
 // The rows that a bridge leaves for the statements. It's none if they're too few.
 pub fn rows_left(rows: RowLimit, limit: DriverLimit) -> RowLimit? {
+  claim if result is some(left) { left == rows - (limit + 5) } else { rows - (limit + 5) < 3 }
+
   RowLimit.of(try (rows - limit).checked_sub(other_rows))
 }
 
+// Whether these are the figures of a row that has everything in the ledger.
+pub spec fn shows_whole_ledger(figures: Figures, books: Ledger, kind: Kind, unit: Unit) -> Bool {
+  figures.kind == kind
+    and is_nearest(figures.budget, books.total(:budget), kind, unit)
+    and is_nearest(figures.budget + figures.operating, books.total(:constant), kind, unit)
+    and is_nearest(figures.actual, books.total(:actual), kind, unit)
+}
+
+// The named drivers come first, then any others, and then currency. Only rounding may follow.
+spec fn has_steps_for(bridge: Bridge, ranking: Ranking, chart: Chart, books: Ledger) -> Bool {
+  (kind, unit, steps) = (bridge.rounded.kind, bridge.unit, bridge.steps)
+  (named, others) = (ranking.named, ranking.others)
+  currency_at = named.size + Int(others.size > 0)
+  currency_at < steps.size <= currency_at + 2
+    and every at, driver in named {
+      steps[at].cause is :driver(division, account)
+        and books.divisions.keys().get(driver.division) == division
+        and chart.accounts.get(driver.account) == account
+        and is_figure_of(steps[at].rounded, driver, kind, unit)
+    }
+    and (others.size == 0
+      or (steps[named.size].cause is :others(count)
+        and count == others.size
+        and is_nearest(steps[named.size].rounded, gain_of(others), kind, unit)))
+    and steps[currency_at].cause is :currency
+    and steps[currency_at].rounded == bridge.rounded.currency
+    and every step in steps[currency_at + 1..] { step.cause is :rounding }
+}
+
+spec fn gain_of(some_of: [Driver]) -> Int { some_of.sum(driver => driver.constant - driver.budget) }
+
+// Whether a row with the driver's amounts prints this as its operating figure.
+spec fn is_figure_of(figure: Int, driver: Driver, kind: Kind, unit: Unit) -> Bool {
+  any budget: i128 {
+    is_nearest(budget, driver.budget, kind, unit)
+      and is_nearest(budget + figure, driver.constant, kind, unit)
+  }
+}
+
 pub fn Bridge.of(chart: Chart, books: Ledger, limit: DriverLimit, unit: Unit) -> Bridge {
+  claim result.unit == unit
+  claim shows_whole_ledger(result.rounded, books, chart.accounts[0].kind, unit)
+
+  claim has_steps_for(result, Ranking.of(chart, books, limit), chart, books)
+
+  // With its two ends, it fits in the rows that it reserves.
+  claim result.steps.size + 2 <= limit + 5
+
+  // Rounding can't hide a cause that was lost or counted twice.
+  claim every step in result.steps {
+    if step.cause is :rounding {
+      step.rounded != 0 and -result.steps.size < step.rounded < result.steps.size
+    }
+  }
+
   bottom_line = chart.accounts[0]
   total = total_of(books)
   exact = Figures.of(total, bottom_line.kind, :exact)
@@ -47,10 +106,27 @@ pub fn Bridge.of(chart: Chart, books: Ledger, limit: DriverLimit, unit: Unit) ->
     rounded: figure_of(driver, bottom_line.kind, unit),
   })
 
+  proof errors_add_up(steps, ranking.named, bottom_line.kind, unit)
   if not ranking.others.is_empty() {
     steps.push(others_step(ranking.others, bottom_line.kind, unit))
   }
 
+  prove is_within(
+    steps.sum(step => step.rounded),
+    total.constant - total.budget,
+    steps.size,
+    bottom_line.kind,
+    unit,
+  )
+  prove is_within(rounded.operating, total.constant - total.budget, 1, bottom_line.kind, unit)
+  proof close_figures_differ_little(
+    steps.sum(step => step.rounded),
+    rounded.operating,
+    total.constant - total.budget,
+    steps.size,
+    bottom_line.kind,
+    unit,
+  )
   steps.push(Step { cause: :currency, exact: exact.currency, rounded: rounded.currency })
   gap = rounded.difference - steps.sum(step => step.rounded)
   if gap != 0 {
@@ -61,6 +137,8 @@ pub fn Bridge.of(chart: Chart, books: Ledger, limit: DriverLimit, unit: Unit) ->
 }
 
 fn total_of(books: Ledger) -> Amounts {
+  claim every basis: Basis { result.on(basis) == books.total(basis) }
+
   balances = books.consolidated().values()
   Amounts {
     budget: balances.sum(each => each.budget),
@@ -71,11 +149,20 @@ fn total_of(books: Ledger) -> Amounts {
 
 // As on the driver's own row, this is the gap between two rounded amounts.
 fn figure_of(driver: Driver, kind: Kind, unit: Unit) -> i128 {
-  variance.in_unit(driver.constant, kind, unit) - variance.in_unit(driver.budget, kind, unit)
+  claim is_figure_of(result, driver, kind, unit)
+
+  budget = variance.in_unit(driver.budget, kind, unit)
+  figure = variance.in_unit(driver.constant, kind, unit) - budget
+  prove is_nearest(budget, driver.budget, kind, unit)
+    and is_nearest(budget + figure, driver.constant, kind, unit)
+  figure
 }
 
 // The others have no row to agree with, so their sum is rounded just once.
 fn others_step(others: [Driver], kind: Kind, unit: Unit) -> Step {
+  claim is_nearest(result.rounded, gain_of(others), kind, unit)
+  claim is_within(result.rounded, gain_of(others), 1, kind, unit)
+
   gain = others.sum(driver => driver.gain())
   Step {
     cause: :others(others.size),

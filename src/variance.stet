@@ -51,7 +51,7 @@ pub spec fn Figures.shows(self, amounts: Amounts, kind: Kind, unit: Unit) -> Boo
     and is_nearest(@budget + @operating, amounts.constant, kind, unit)
 }
 
-spec fn is_nearest(figure: Int, profit: Int, kind: Kind, unit: Unit) -> Bool {
+pub spec fn is_nearest(figure: Int, profit: Int, kind: Kind, unit: Unit) -> Bool {
   exact = if kind == :income { profit } else { -profit }
   money.rounds_to(exact, figure, unit.in_unrounded)
 }

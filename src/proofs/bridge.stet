@@ -1,0 +1,32 @@
+// Why the step for rounding is small.
+part of bridge
+
+// Whether a printed figure is no more than so many units from the gain that it stands for.
+spec fn is_within(figure: Int, gain: Int, units: Int, kind: Kind, unit: Unit) -> Bool {
+  error = figure * unit.in_unrounded - if kind == :income { gain } else { -gain }
+  -units * unit.in_unrounded <= error <= units * unit.in_unrounded
+}
+
+// Each driver's figure is within one unit of its operating difference.
+proof fn errors_add_up(steps: [Step], named: [Driver], kind: Kind, unit: Unit) {
+  require steps.size == named.size
+  require every at, driver in named { is_figure_of(steps[at].rounded, driver, kind, unit) }
+  decreases named.size
+  claim is_within(steps.sum(step => step.rounded), gain_of(named), named.size, kind, unit)
+
+  if named.size > 0 {
+    errors_add_up(steps[..steps.size - 1], named[..named.size - 1], kind, unit)
+  }
+}
+
+proof fn close_figures_differ_little(
+  a: Int,
+  b: Int,
+  gain: Int,
+  units: Int,
+  kind: Kind,
+  unit: Unit,
+) {
+  require is_within(a, gain, units, kind, unit) and is_within(b, gain, 1, kind, unit)
+  claim -units - 1 <= b - a <= units + 1
+}
