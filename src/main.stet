@@ -53,8 +53,29 @@ fn parse_file<T: Owned>(file: cli.File, parse: fn(Str) -> T fails Problem) -> T 
 fn fitted_statements(chart: Chart, books: Ledger, rows: RowLimit) -> List<Statement> {
   proved require books.uses_only_leaves(chart) and not books.divisions.is_empty()
   claim statements.has_whole_ledger(result, books)
+  claim result[0].bottom_line.heading.kind == chart.accounts[0].kind
 
   folding.fit(statements.build(chart, books), rows)
+}
+
+fn sheet_and_bridge(
+  chart: Chart,
+  books: Ledger,
+  rows: RowLimit,
+  options: Options,
+) -> (Sheet, Bridge?) {
+  proved require books.uses_only_leaves(chart) and not books.divisions.is_empty()
+
+  // The bridge's ends are the company's bottom line, as the statements print it.
+  claim if result.1 is some(drawn) {
+    drawn.unit == result.0.unit
+      and result.0.sections[0].rows.last() is some(row)
+      and row.rounded == drawn.rounded
+  }
+
+  sheet = Sheet.of(fitted_statements(chart, books, rows), options.unit)
+  above = options.bridge.map(limit => Bridge.of(chart, books, limit, sheet.unit))
+  (sheet, above)
 }
 
 fn statement_rows(options: Options) -> RowLimit {
@@ -80,10 +101,10 @@ fn read_books(options: Options) -> (Chart, Ledger) {
 fn draw(options: Options) -> Text {
   rows = statement_rows(options)
   (chart, books) = read_books(options)
-  sheet = Sheet.of(fitted_statements(chart, books, rows), options.unit)
+  (sheet, above) = sheet_and_bridge(chart, books, rows, options)
   currency = unicode.trim(options.currency)
   caption = Caption { title: options.title, currency, rates: books.rates_used }
-  page.draw(sheet, caption, options.bridge.map(limit => Bridge.of(chart, books, limit, sheet.unit)))
+  page.draw(sheet, caption, above)
 }
 
 fn bridge_csv(options: Options) -> Text {
