@@ -3,6 +3,8 @@ import ./accounts { Chart }
 import ./ledger { Balances, Ledger, sum_of }
 import ./money { Unrounded }
 
+part proofs/drivers
+
 // How many drivers to name.
 pub type DriverLimit = Int where it >= 1
 
@@ -71,12 +73,14 @@ pub fn Ranking.of(chart: Chart, books: Ledger, limit: DriverLimit) -> Ranking {
 }
 
 fn drivers_in(books: Ledger) -> List<Driver> {
+  claim result == listed(books, books.divisions.size)
   claim every driver: Driver { result.count_of(driver) == Int(is_driver(driver, books)) }
   claim result.sum(driver => driver.constant - driver.budget)
     == books.total(:constant) - books.total(:budget)
 
   var drivers = List<Driver>()
   for division, entry in books.divisions.entry_list() {
+    invariant drivers == listed(books, division)
     invariant every driver: Driver {
       drivers.count_of(driver) == Int(driver.division < division and is_driver(driver, books))
     }
@@ -92,6 +96,7 @@ fn drivers_in(books: Ledger) -> List<Driver> {
 }
 
 fn drivers_of(division: Size, balances: Balances) -> List<Driver> {
+  claim result == listed_in(division, balances, balances.size)
   claim every driver: Driver {
     result.count_of(driver) == Int(driver.division == division and is_driver_in(driver, balances))
   }
@@ -101,6 +106,7 @@ fn drivers_of(division: Size, balances: Balances) -> List<Driver> {
 
   var drivers = List<Driver>()
   for account, amounts in balances {
+    invariant drivers == listed_in(division, balances, balances.size - _rest.size())
     invariant every driver: Driver {
       is_done = driver.division == division and not _rest.has(driver.account)
       drivers.count_of(driver) == Int(is_done and is_driver_in(driver, balances))
