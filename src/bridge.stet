@@ -80,7 +80,6 @@ spec fn is_figure_of(figure: Int, driver: Driver, kind: Kind, unit: Unit) -> Boo
 pub fn Bridge.of(chart: Chart, books: Ledger, limit: DriverLimit, unit: Unit) -> Bridge {
   claim result.unit == unit
   claim shows_whole_ledger(result.rounded, books, chart.accounts[0].kind, unit)
-
   claim has_steps_for(result, Ranking.of(chart, books, limit), chart, books)
 
   // With its two ends, it fits in the rows that it reserves.
@@ -111,14 +110,6 @@ pub fn Bridge.of(chart: Chart, books: Ledger, limit: DriverLimit, unit: Unit) ->
     steps.push(others_step(ranking.others, bottom_line.kind, unit))
   }
 
-  prove is_within(
-    steps.sum(step => step.rounded),
-    total.constant - total.budget,
-    steps.size,
-    bottom_line.kind,
-    unit,
-  )
-  prove is_within(rounded.operating, total.constant - total.budget, 1, bottom_line.kind, unit)
   proof close_figures_differ_little(
     steps.sum(step => step.rounded),
     rounded.operating,
@@ -127,6 +118,7 @@ pub fn Bridge.of(chart: Chart, books: Ledger, limit: DriverLimit, unit: Unit) ->
     bottom_line.kind,
     unit,
   )
+
   steps.push(Step { cause: :currency, exact: exact.currency, rounded: rounded.currency })
   gap = rounded.difference - steps.sum(step => step.rounded)
   if gap != 0 {
@@ -152,10 +144,7 @@ fn figure_of(driver: Driver, kind: Kind, unit: Unit) -> i128 {
   claim is_figure_of(result, driver, kind, unit)
 
   budget = variance.in_unit(driver.budget, kind, unit)
-  figure = variance.in_unit(driver.constant, kind, unit) - budget
-  prove is_nearest(budget, driver.budget, kind, unit)
-    and is_nearest(budget + figure, driver.constant, kind, unit)
-  figure
+  variance.in_unit(driver.constant, kind, unit) - budget
 }
 
 // The others have no row to agree with, so their sum is rounded just once.

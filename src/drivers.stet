@@ -80,7 +80,6 @@ fn drivers_in(books: Ledger) -> List<Driver> {
 
   var drivers = List<Driver>()
   for division, entry in books.divisions.entry_list() {
-    invariant drivers == listed(books, division)
     invariant every driver: Driver {
       drivers.count_of(driver) == Int(driver.division < division and is_driver(driver, books))
     }
