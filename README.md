@@ -15,13 +15,40 @@ Open the page in a browser, and point at a row for its full name and exact figur
 | Option | Meaning |
 |-|-|
 | `-c`, `--currency CODE` | The currency to report in. It's required. |
-| `-o`, `--out FILE` | Save the page, in place of printing it. |
+| `-o`, `--out FILE` | Save the page or the CSV, in place of printing it. |
 | `--title TEXT` | The page's heading. |
 | `--rows N` | The most rows on the page: 60 by default, and at least 3. |
 | `--unit NAME` | Round to `exact` cents, `ones`, `thousands` or `millions`. By default it suits the amounts. |
+| `--bridge N` | Draw a bridge from budget to actual above the statements, naming the N largest drivers. It takes N + 5 of the rows, and has to leave 3. |
+| `--csv` | With `--bridge`, give the bridge as CSV in place of the page. It ignores `--rows`, and is in cents unless `--unit` is given. |
 
 It exits with 1 for a mistake in an input, which it names by file and line, and with 2 for a wrong
 option or a file that can't be read or written.
+
+## The bridge
+
+The bridge says why the whole company's bottom line moved. It goes from the budget to the actual
+result in these steps:
+
+- **The N largest drivers.** A driver is one division's account, over all its currencies. They're
+  ranked by the size of their operating differences, even if their rows are folded away. If two
+  accounts have the same name, the page adds the code, as in "Travel [6400]".
+- **The others,** added up. A single leftover is named instead.
+- **Currency,** for the whole company.
+- **Rounding,** if the printed figures wouldn't add up without it.
+
+A step is signed by its effect on the bottom line. So an overspend that's +70 in its statement is −70
+in the bridge to a profit, and is red in both. With `--csv`, a bridge looks like this:
+
+    step,division,account,name,amount
+    budget,,profit,Profit,5100.00
+    driver,Europe,sales,Sales,-110.00
+    driver,East,wages,Wages,-70.00
+    others,,,3 others,45.50
+    currency,,,Currency,-409.50
+    actual,,profit,Profit,4556.00
+
+Names are written unchanged, so a spreadsheet may take one that starts with = for a formula.
 
 ## The three files
 
@@ -48,8 +75,9 @@ actual × (the actual rate − the planned rate).
 
 ## What's proved, and what's tested
 
-The proofs begin with an entry that has been read, and end with the rows that are handed to the
-drawing code. They hold whenever a page is made, and don't say that one will be.
+The proofs begin with an entry that has been read, and end with the rows and the bridge that are
+handed to the code that draws or writes them. They hold whenever a page or a CSV is made, and don't
+say that one will be.
 
 Proved, about a row's figures:
 - Operating plus currency is the total difference, and that's actual minus budget, in every unit.
@@ -75,12 +103,28 @@ Proved, about counting each amount once, before it's rounded to the page's unit:
 - Each line that's left after folding becomes one row, with that line's figures.
 
 Proved, about fitting the page:
-- There are never more rows than the limit.
+- The statements never have more rows than their limit. A bridge takes N + 5 from that limit, and
+  never has more lines than that.
 - If there's a row for each statement, one cutoff holds for the accounts and subtotals in all of
   them. One that explains more than that has a row. One that explains less has a row only if none of
   its siblings is below the cutoff too.
 
+Proved, about the bridge, in every unit:
+- Its budget plus its steps is exactly its actual. Both ends are the sum of all that was booked,
+  rounded, and on a page they're the figures of the company's bottom line.
+- Every driver is either named or among the others, once. The N largest are named, largest first,
+  and so is a single leftover.
+- A named driver has its own division and account, and the operating figure of a row with its
+  amounts. The others' sum is rounded once, and Currency is the bottom line's figure.
+- Rounding is never 0, and never more units than there are other steps.
+- Two sets of books that differ only in their amounts at the actual rates have the same drivers, in
+  the same order and with the same figures.
+
 Only tested:
+- How ties between drivers are broken, and which drivers show a code. Also that changing the file's
+  actual rates changes only the bridge's Currency and Actual.
+- The bridge as it's drawn or written: its figures, colors, flags, tooltips and waterfall, that a
+  driver's division and code are whole and clear of other text, and the CSV's layout and quoting.
 - That each account with entries has a line before folding, how much a line explains, and that the
   cutoff is low enough to fill the page. Also how ties are broken, which divisions share the last
   row, and the name and kind of a shared row.
@@ -96,7 +140,8 @@ Only tested:
 
 src/companies.tests generates companies with a ladder of profits or a random tree, up to seven
 divisions, and amounts that need rounding. Their pages are read back, in every unit, and
-compared with src/model.tests, which works out each row from the entries alone.
+compared with src/model.tests, which works out each row and the bridge from the entries alone.
 
 A file whose sums could overflow is refused, and each sum is also checked at run time.
-Half a million entries take about half a second and 220 MB.
+Half a million entries take about half a second and 220 MB, with or without a short bridge. A page
+that names all of them as drivers takes about 2 seconds and 1 GB.
