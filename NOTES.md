@@ -1,9 +1,13 @@
 # Notes
 
 ## Open questions about the spec
-- **Which brackets does a driver's code go in?** Taken as square ones, as in "Travel [6400]", since
-  names often have round ones of their own.
-- **Does `--csv` ignore a `--rows` that's below 3?** Taken as no: that's still a wrong option.
+- **Is a driver named if it reaches `--threshold`, but a larger one doesn't?** Taken as no. In
+  thousands, sales that go from 100,500 to 150,400 (49,900) print as +49, and sales that go from
+  100,400 to 149,600 (49,200) print as +50. At 50000 the threshold alone would name just the second,
+  which breaks rule 12. So both join the others. Naming it means loosening rule 12.
+- **Does "in a given unit" cover all of rule 13?** Taken as yes. The threshold goes by printed figures,
+  so the unit can decide whether a driver is named. Without `--unit`, an actual rate can tip a page
+  into another unit, and so change who's named. With `--unit`, or in a CSV, it can't.
 
 ## Rules that must always hold
 1. On every row, the operating and currency differences add up exactly to the total difference,
@@ -23,6 +27,9 @@
 12. Every driver is counted once, and none that's among the others is larger than one that's named.
 13. No move in an actual exchange rate changes which drivers are named, their order, or their figures
     in a given unit.
+14. No named driver's printed figure is smaller than the threshold.
+15. The threshold never changes the bridge's Budget, Currency or Actual, nor the statements' rows and
+    figures.
 
 ## Other rules that a user would notice
 - "The opposite sign" is the opposite of the actual amount's, as when a planned profit becomes a
@@ -72,16 +79,23 @@
   operating difference isn't zero. The largest is first. Ties go to the division that the amounts name
   first, and then to the account that's earlier in the accounts file.
 - A driver's figure is the operating figure that its own row would print, even if that's 0. The
-  others are added up and then rounded once. A single leftover is named instead.
+  others are added up and then rounded once. A single leftover is named instead, unless it falls
+  short of the threshold. Then the line reads "1 other".
+- `--threshold` only takes drivers out of those that `--bridge N` would name, and none takes their
+  place. One falls short if its printed figure, ignoring its sign, stands for less than the amount.
+  It joins the others, and so does any whose unrounded difference is smaller than its own. One that
+  ties with it goes by its own figure. Currency and Rounding are shown however small they are.
+- The threshold is in the reporting currency, and isn't rounded to the unit. It's written as an
+  amount is, with up to 3 decimal places and any spaces around it, and has to be above zero.
 - The bridge's Currency is the bottom line's figure, even if it's 0. Rounding is left out if it's 0.
 - A step is signed by its effect on the bottom line, and colored and flagged by its effect on profit.
 - The steps' bars start at zero and follow on from each other, on the scale of differences, which
   stretches to hold them. Currency is hatched. Rounding is gray, with no bar or flag.
 - Each of the bridge's figures is in the column that names it. Rounding is under Operating, which
   then adds up to the company's operating figure.
-- On the page, a driver's code follows its name if any other account has exactly that name, even a
-  subtotal or one with no entries.
+- On the page, a driver's code follows its name, in square brackets, if any other account has exactly
+  that name, even a subtotal or one with no entries.
 - `--bridge N` takes N + 5 of the `--rows`, even if it needs fewer, and has to leave 3. The
-  statements that fit in the rest choose the unit.
+  statements that fit in the rest choose the unit. A `--rows` below 3 is wrong even with `--csv`.
 - In the CSV, names are whole and have no code added. A field is quoted only if it has a comma, a
   quote or a line break, and numbers have a plain "-" and no plus or separators.
