@@ -4,6 +4,7 @@ import ./drivers { Driver, DriverLimit, Ranking }
 import ./folding { RowLimit }
 import ./ledger { Ledger }
 import ./money { Amounts, Basis, Cents, Kind }
+import ./threshold { Threshold }
 import ./variance { Figures, Unit, is_nearest }
 
 part proofs/bridge
@@ -77,10 +78,21 @@ spec fn is_figure_of(figure: Int, driver: Driver, kind: Kind, unit: Unit) -> Boo
   }
 }
 
-pub fn Bridge.of(chart: Chart, books: Ledger, limit: DriverLimit, unit: Unit) -> Bridge {
+pub fn Bridge.of(
+  chart: Chart,
+  books: Ledger,
+  limit: DriverLimit,
+  unit: Unit,
+  threshold: Threshold? = none,
+) -> Bridge {
   claim result.unit == unit
   claim shows_whole_ledger(result.rounded, books, chart.accounts[0].kind, unit)
-  claim has_steps_for(result, Ranking.of(chart, books, limit), chart, books)
+  claim has_steps_for(
+    result,
+    without_immaterial(Ranking.of(chart, books, limit), threshold, chart.accounts[0].kind, unit),
+    chart,
+    books,
+  )
 
   // With its two ends, it fits in the rows that it reserves.
   claim result.steps.size + 2 <= limit + 5
@@ -97,7 +109,7 @@ pub fn Bridge.of(chart: Chart, books: Ledger, limit: DriverLimit, unit: Unit) ->
   exact = Figures.of(total, bottom_line.kind, :exact)
   rounded = Figures.of(total, bottom_line.kind, unit)
 
-  ranking = Ranking.of(chart, books, limit)
+  ranking = without_immaterial(Ranking.of(chart, books, limit), threshold, bottom_line.kind, unit)
   divisions = books.divisions.keys()
   var steps = ranking.named.map(driver => Step {
     cause: :driver(divisions[driver.division], chart.accounts[driver.account]),
@@ -139,6 +151,30 @@ fn total_of(books: Ledger) -> Amounts {
   }
 }
 
+// Moves the named drivers that fall short of the threshold to the others.
+fn without_immaterial(
+  take ranking: Ranking,
+  threshold: Threshold?,
+  kind: Kind,
+  unit: Unit,
+) -> Ranking {
+  least = threshold else return ranking
+
+  // Rounding can print a driver as larger than the one before it. If that one falls short, this one
+  // has to go too, or one of the others would be larger than one that's named.
+  var named = List<Driver>(), moved = List<Driver>()
+  for driver in ranking.named {
+    is_outranked = moved.first() is some(largest) and largest.gain().abs() > driver.gain().abs()
+    if not is_outranked and least.is_met_by(figure_of(driver, kind, unit), unit) {
+      named.push(driver)
+    } else {
+      moved.push(driver)
+    }
+  }
+
+  Ranking { named, others: moved + ranking.others }
+}
+
 // As on the driver's own row, this is the gap between two rounded amounts.
 fn figure_of(driver: Driver, kind: Kind, unit: Unit) -> i128 {
   claim is_figure_of(result, driver, kind, unit)
@@ -163,7 +199,7 @@ fn others_step(others: [Driver], kind: Kind, unit: Unit) -> Step {
 pub fn Cause.name(self) -> Text {
   match self {
     :driver(_, account) => account.name
-    :others(count) => "{count} others"
+    :others(count) => if count == 1 { "1 other" } else { "{count} others" }
     :currency => "Currency"
     :rounding => "Rounding"
   }

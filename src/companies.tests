@@ -40,6 +40,10 @@ pub fn Limit.rows(self) -> Int {
 // How many drivers to ask for. A company has anywhere from none to about 30.
 pub type Count = Int where 1 <= it <= 12
 
+// Puts a threshold at one driver's printed figure, or a thousandth to either side of it.
+pub data Pick { driver: Count, nudge: Nudge }
+type Nudge = Int where -1 <= it <= 1
+
 pub fn Company.of(recipe: Recipe) -> Company {
   var rng = random.new(recipe.seed)
   tree = match recipe.tree {

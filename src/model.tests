@@ -1,7 +1,8 @@
 // A slow, plain version of the spec, which works out each line from its own entries. It calls none
 // of the program's code, so that a slip there can't be in both.
-import ./companies { Company, Entry }
-import ./money { Kind }
+import ./companies { Company, Entry, Pick }
+import ./money { Kind, Local }
+import ./threshold { Threshold }
 
 // The nearest whole number of `step`s, with halves away from zero.
 pub fn rounded(value: i128, step: i128) -> i128 {
@@ -213,16 +214,38 @@ pub fn drivers_of(company: Company, count: Int) -> (List<Driver>, List<Driver>) 
   (named, left)
 }
 
+// The size of its figure in a unit of so many cents, in thousandths of the reporting currency.
+fn Driver.as_printed(self, cents: Int) -> i128 {
+  @profit.in_steps_of(cents).operating().abs() * cents * 10
+}
+
+pub fn threshold_at(company: Company, pick: Pick?, cents: Int) -> Threshold? {
+  Pick { driver, nudge } = try pick
+  sizes = drivers_of(company, driver).0.map(each => each.as_printed(cents))
+  Threshold { amount: Local.units(max(Int(sizes.last() else 0) + nudge, 1)) }
+}
+
+// Whether it falls short of the threshold, or is smaller than one of `named` that does.
+fn is_immaterial(driver: Driver, named: [Driver], threshold: Threshold?, cents: Int) -> Bool {
+  least = threshold else return false
+  named.any(each => {
+    each.as_printed(cents) < least.amount.units
+      and (each == driver or each.profit.operating().abs() > driver.profit.operating().abs())
+  })
+}
+
 // `gain` is its effect on profit, and `figure` its effect on the bottom line.
 pub data Step { division: Text = "", account: Int? = none, name: Text, gain: i128, figure: i128 }
 
 pub data Bridge { budget: i128, steps: List<Step>, actual: i128 }
 
 // The bridge, in a unit of so many cents.
-pub fn bridge_of(company: Company, count: Int, cents: Int) -> Bridge {
+pub fn bridge_of(company: Company, count: Int, cents: Int, threshold: Threshold? = none) -> Bridge {
   sign: i128 = if company.accounts[0].kind == :income { 1 } else { -1 }
   whole = profit_of(company, company.entries).in_steps_of(cents)
-  (named, others) = drivers_of(company, count)
+  (largest, rest) = drivers_of(company, count)
+  named = largest.filter(driver => not is_immaterial(driver, largest, threshold, cents))
+  others = rest + largest.filter(driver => not named.has(driver))
   var steps = named.map(driver => {
     gain = driver.profit.in_steps_of(cents).operating()
     name = company.accounts[driver.account].name
@@ -231,7 +254,8 @@ pub fn bridge_of(company: Company, count: Int, cents: Int) -> Bridge {
 
   if not others.is_empty() {
     gain = rounded(others.sum(driver => driver.profit.operating()), i128(cents) * 10.pow(15 - 2))
-    steps.push(Step { name: "{others.size} others", gain, figure: sign * gain })
+    name = if others.size == 1 { "1 other" } else { "{others.size} others" }
+    steps.push(Step { name, gain, figure: sign * gain })
   }
 
   steps.push(Step { name: "Currency", gain: whole.currency(), figure: sign * whole.currency() })
