@@ -13,6 +13,7 @@ import ./ledger { Ledger }
 import ./page { Caption }
 import ./sheet { Sheet }
 import ./statements { Statement }
+import ./threshold { Threshold }
 import ./variance { Unit }
 
 // Draws an income statement against its budget, as one SVG page.
@@ -25,9 +26,10 @@ data Options {
   rows: RowLimit = 60,  // the most rows that the page may have
   unit: Unit?,  // what to round figures to, if not by their size
   bridge: DriverLimit?,  // draw a bridge from budget to actual that names N drivers
+  threshold: Threshold?,  // name no driver whose printed figure is smaller than this
   csv: Bool,  // give the bridge as CSV, in place of the page
   out: cli.File?,  // save the page here, and don't print it
-}
+} where threshold is none or bridge is not none, "--threshold needs --bridge"
 
 type Currency = Text where not unicode.trim(it).is_empty(), "can't be blank"
 
@@ -37,6 +39,7 @@ Options is cli.Cli {
   rates as "RATES",
   currency as "-c --currency CODE",
   unit as "--unit",
+  threshold as "--threshold AMOUNT",
   out as "-o --out FILE"
 }
 
@@ -74,7 +77,7 @@ fn sheet_and_bridge(
   }
 
   sheet = Sheet.of(fitted_statements(chart, books, rows), options.unit)
-  above = options.bridge.map(limit => Bridge.of(chart, books, limit, sheet.unit))
+  above = options.bridge.map(limit => Bridge.of(chart, books, limit, sheet.unit, options.threshold))
   (sheet, above)
 }
 
@@ -110,7 +113,7 @@ fn draw(options: Options) -> Text {
 fn bridge_csv(options: Options) -> Text {
   limit = options.bridge else fail cli.invalid("variance", "--csv needs --bridge")
   (chart, books) = read_books(options)
-  export.to_csv(Bridge.of(chart, books, limit, options.unit else :exact))
+  export.to_csv(Bridge.of(chart, books, limit, options.unit else :exact, options.threshold))
 }
 
 fn run(options: Options) {

@@ -1,6 +1,7 @@
 // These tests run the real main on a simulated machine.
 import server/scenarios { CommandResult, check_all_or_nothing, read_file, run_command, write_file }
-import ./companies { Company, Count, Limit, Recipe }
+import ./companies { Company, Count, Limit, Pick, Recipe }
+import ./model
 import ./reader { Page }
 import ./samples
 
@@ -234,6 +235,13 @@ test "a wrong command line is refused" with scenarios {
     ("accounts amounts rates -c USD --bridge 53", "--rows"),
     ("accounts amounts rates -c USD --bridge 9223372036854775807 --rows 3", "--rows"),
     ("accounts amounts rates -c USD --csv", "--bridge"),
+    ("accounts amounts rates -c USD --bridge 2 --threshold 0", "--threshold"),
+    ("accounts amounts rates -c USD --bridge 2 --threshold -40 --csv", "--threshold"),
+    ("accounts amounts rates -c USD --bridge 2 --threshold 50,000", "--threshold"),
+    ("accounts amounts rates -c USD --bridge 2 --threshold 0.0001", "--threshold"),
+    ("accounts amounts rates -c USD --threshold 40", "--bridge"),
+    ("accounts amounts rates -c USD --bridge 5 --threshold 9999 --rows 12", "--rows"),
+    ("accounts amounts rates -c USD --bridge 2 --csv --rows 2", "--rows"),
     ("accounts amounts rates -c USD -o ./amounts", "--out is one of the inputs"),
   )
 
@@ -278,12 +286,16 @@ fn run_on(accounts: Str, amounts: Str, options: Str) -> CommandResult {
   run_command("{command} {options}")
 }
 
+fn bridge_lines(drawn: Page) -> List<Text> {
+  drawn.bridge.map(row => row.texts.map(text => text.words()).join(" "))
+}
+
 test "a bridge of two drivers leaves four of eleven rows for the statements" with scenarios {
   with_files(() => {
     expect run_on(profit_accounts, three_divisions, "--bridge 2 --rows 11 -o page.svg")
       == CommandResult {}
     drawn = Page.of(read_file("page.svg") else panic("it was saved"))
-    expect drawn.bridge.map(row => row.texts.map(text => text.words()).join(" ")) == [
+    expect bridge_lines(drawn) == [
       "Budget 5,100",
       "Europe Sales −110 U",
       "East Wages −70 U",
@@ -444,5 +456,116 @@ test "the CSV adds no code to a name that two accounts have" with scenarios {
   with_files(() => {
     expect run_on(chart, "East,lease,USD,1,3\n", "--bridge 1 --csv").stdout
       .contains("\ndriver,East,lease,Rent,-2.00\n")
+  })
+}
+
+// ## The threshold
+
+test "of the drivers that would be named, those below the threshold join the others"
+    with scenarios {
+  (first, second, third) = (
+    "driver,Europe,sales,Sales,-110.00",
+    "driver,East,wages,Wages,-70.00",
+    "driver,East,sales,Sales,40.00",
+  )
+  (options, steps) = each(
+    ("--bridge 5 --threshold 40", "{first}\n{second}\n{third}\nothers,,,2 others,5.50"),
+    ("--bridge 1 --threshold 40", "{first}\nothers,,,4 others,-24.50"),
+    (
+      "--bridge 4 --threshold 10",
+      "{first}\n{second}\n{third}\ndriver,Europe,wages,Wages,11.00\nothers,,,1 other,-5.50",
+    ),
+    ("--bridge 3 --threshold 110.01", "others,,,5 others,-134.50"),
+  )
+
+  with_files(() => {
+    expect run_on(profit_accounts, three_divisions, "{options} --csv") == printed_csv([
+      "budget,,profit,Profit,5100.00",
+      steps,
+      "currency,,,Currency,-409.50",
+      "actual,,profit,Profit,4556.00",
+    ])
+  })
+}
+
+test "in thousands, a threshold of 50000 keeps a driver that prints as 50" with scenarios {
+  amounts = """
+    East,sales,USD,900000,1020400
+    East,wages,USD,400200,449800
+    East,rent,USD,100000,130300
+    Europe,sales,EUR,500000,488000
+    Europe,wages,EUR,200000,200300
+    """
+
+  with_files(() => {
+    expect run_on(profit_accounts, amounts, "--bridge 5 --threshold 50000 --csv --unit thousands")
+      == printed_csv([
+        "budget,,profit,Profit,730",
+        "driver,East,sales,Sales,120",
+        "driver,East,wages,Wages,-50",
+        "others,,,3 others,-44",
+        "currency,,,Currency,29",
+        "rounding,,,Rounding,1",
+        "actual,,profit,Profit,786",
+      ])
+  })
+}
+
+test "a bridge that the threshold shortens still reserves its rows" with scenarios {
+  options = "--bridge 5 --threshold 40.01 --rows 14 -o page.svg"
+  with_files(() => {
+    expect run_on(profit_accounts, three_divisions, options) == CommandResult {}
+    drawn = Page.of(read_file("page.svg") else panic("it was saved"))
+    expect bridge_lines(drawn) == [
+      "Budget 5,100",
+      "Europe Sales −110 U",
+      "East Wages −70 U",
+      "3 others +46 F",
+      "Currency −410 U",
+      "Actual 4,556",
+    ]
+
+    expect drawn.rows.map(row => row.division()) == ["All divisions", "East", "Europe", "Japan"]
+  })
+}
+
+// Rent is 49,600 over its budget. The euro's rise takes the sales to eight digits.
+test "the threshold goes by the unit that the page chose" with scenarios {
+  (currency, line) = each(("USD", "1 other −49,600 U"), ("EUR", "East Rent −50 U"))
+  amounts = "East,sales,{currency},9000000,9000000\nEast,rent,USD,0,49600\n"
+  with_files(() => {
+    drawn = Page.of(run_on(profit_accounts, amounts, "--bridge 1 --threshold 50000").stdout)
+    expect bridge_lines(drawn)[1] == line
+  })
+}
+
+test "a threshold names no smaller driver, and leaves the ends, Currency and the statements" (
+  recipe: Recipe,
+  limit: Limit,
+  count: Count,
+  unit: Unit,
+  pick: Pick,
+) with scenarios {
+  company = Company.of(recipe)
+  threshold = model.threshold_at(company, pick, unit.in_cents) else panic("one was picked")
+  options = "--bridge {count} --rows {limit.rows() + count + 5} --unit {unit}"
+  with_files(() => {
+    write_file("accounts", company.accounts_csv())
+    write_file("amounts", company.amounts_csv())
+    write_file("rates", company.rates_csv())
+    drawn = Page.of(run_command("{command} {options} --threshold {threshold.amount}").stdout)
+    for row in drawn.bridge {
+      if row.division is none { continue }
+      expect i128(row.figure.figure().abs()) * unit.in_cents * 10 >= threshold.amount.units
+    }
+
+    [with_threshold, without] = [drawn, Page.of(run_command("{command} {options}").stdout)].map(
+      each => (
+        bridge_lines(each).filter(line => line.cut(' ').0 is "Budget" | "Currency" | "Actual"),
+        each.rows.map(row => (row.tooltip, row.figures.map(figure => figure.words()))),
+      )
+    ) else panic("two")
+
+    expect with_threshold == without and without.0.size == 3
   })
 }
