@@ -33,6 +33,13 @@ list --bridge 9223372036854775807
 test "$(grep -c '^driver,.*,2\.00$' bridge.csv)" -eq 500000
 test "$(sed -n '4p;500002p' bridge.csv | tr '\n' ' ')" = 'driver,d0,a1,a1,2.00 driver,d199,a2499,a2499,2.00 '
 
+# They all meet a threshold of 2, except in thousands, where they print as 0.
+mv bridge.csv all.csv
+list --bridge 9223372036854775807 --threshold 2
+cmp bridge.csv all.csv
+draw --bridge 500000 --rows 500060 --threshold 2
+grep -q '>500000 others<' page.svg
+
 # The deepest tree, fully open, with the largest amounts at a rate that takes them to the limit.
 printf 'currency,planned,actual\nXXX,0.000000000001,542.101086242752\n' > rates.csv
 awk 'BEGIN {
@@ -51,6 +58,8 @@ draw --bridge 1 --unit exact
 grep -q '>Bridge<' page.svg
 list --bridge 1
 grep -q '^actual,,0,0,9999999999999995996.99$' bridge.csv
+list --bridge 1 --threshold 9223372036854775.807
+grep -q '^others,,,1 other,18446.74$' bridge.csv
 
 # At the largest rate they're refused, and don't overflow.
 printf 'currency,planned,actual\nXXX,0.000000000001,9223372.036854775807\n' > rates.csv
