@@ -1,6 +1,6 @@
 // The steps from the whole company's budget to its actual result.
 import ./accounts { Account, Chart }
-import ./drivers { Driver, DriverLimit, Ranking }
+import ./drivers { Driver, DriverLimit, Ranking, size_of }
 import ./folding { RowLimit }
 import ./ledger { Ledger }
 import ./money { Amounts, Basis, Cents, Kind }
@@ -94,6 +94,13 @@ pub fn Bridge.of(
     books,
   )
 
+  // No named driver's printed figure is smaller than the threshold.
+  claim every step in result.steps {
+    if step.cause is :driver(_, _) and threshold is some(least) {
+      least.is_at_most(step.rounded, unit)
+    }
+  }
+
   // With its two ends, it fits in the rows that it reserves.
   claim result.steps.size + 2 <= limit + 5
 
@@ -116,6 +123,10 @@ pub fn Bridge.of(
     exact: figure_of(driver, bottom_line.kind, :exact),
     rounded: figure_of(driver, bottom_line.kind, unit),
   })
+
+  prove every step in steps {
+    if threshold is some(least) { least.is_at_most(step.rounded, unit) }
+  }
 
   proof errors_add_up(steps, ranking.named, bottom_line.kind, unit)
   if not ranking.others.is_empty() {
@@ -151,6 +162,33 @@ fn total_of(books: Ledger) -> Amounts {
   }
 }
 
+spec fn printed(profit: Int, kind: Kind, unit: Unit) -> Int {
+  claim is_nearest(result, profit, kind, unit)
+
+  size = (max(profit, -profit) + unit.in_unrounded / 2) / unit.in_unrounded
+  if (profit < 0) == (kind == :income) { -size } else { size }
+}
+
+spec fn falls_short(driver: Driver, threshold: Threshold, kind: Kind, unit: Unit) -> Bool {
+  not threshold.is_at_most(
+    printed(driver.constant, kind, unit) - printed(driver.budget, kind, unit),
+    unit,
+  )
+}
+
+// Whether neither this driver nor any larger one of `named` falls short.
+spec fn is_material(
+  driver: Driver,
+  named: [Driver],
+  threshold: Threshold,
+  kind: Kind,
+  unit: Unit,
+) -> Bool {
+  not falls_short(driver, threshold, kind, unit) and every other in named {
+    if falls_short(other, threshold, kind, unit) { size_of(other) <= size_of(driver) }
+  }
+}
+
 // Moves the named drivers that fall short of the threshold to the others.
 fn without_immaterial(
   take ranking: Ranking,
@@ -158,12 +196,36 @@ fn without_immaterial(
   kind: Kind,
   unit: Unit,
 ) -> Ranking {
+  proved require ranking.is_in_order()
+
+  // Every driver is still counted once, and none of the others is larger than one that's named.
+  claim every driver: Driver {
+    (result.named + result.others).count_of(driver)
+      == (ranking.named + ranking.others).count_of(driver)
+  }
+
+  claim gain_of(result.named + result.others) == gain_of(ranking.named + ranking.others)
+  claim result.named.size + result.others.size == ranking.named.size + ranking.others.size
+  claim result.is_in_order()
+  claim if threshold is some(least) {
+    every driver in result.named { not falls_short(driver, least, kind, unit) }
+  }
+
+  claim match threshold {
+    some(least) => result.named
+      == ranking.named.filter(driver => is_material(driver, ranking.named, least, kind, unit))
+    none => result == ranking
+  }
+
   least = threshold else return ranking
 
   // Rounding can print a driver as larger than the one before it. If that one falls short, this one
   // has to go too, or one of the others would be larger than one that's named.
   var named = List<Driver>(), moved = List<Driver>()
-  for driver in ranking.named {
+  for at, driver in ranking.named {
+    invariant is_shared_out(ranking.named, at, named, moved, least, kind, unit)
+
+    proof one_more_driver(ranking.named, at, named, moved, least, kind, unit)
     is_outranked = moved.first() is some(largest) and largest.gain().abs() > driver.gain().abs()
     if not is_outranked and least.is_met_by(figure_of(driver, kind, unit), unit) {
       named.push(driver)
@@ -178,6 +240,7 @@ fn without_immaterial(
 // As on the driver's own row, this is the gap between two rounded amounts.
 fn figure_of(driver: Driver, kind: Kind, unit: Unit) -> i128 {
   claim is_figure_of(result, driver, kind, unit)
+  claim result == printed(driver.constant, kind, unit) - printed(driver.budget, kind, unit)
 
   budget = variance.in_unit(driver.budget, kind, unit)
   variance.in_unit(driver.constant, kind, unit) - budget

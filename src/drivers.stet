@@ -20,7 +20,7 @@ pub data Driver {
 // What its operating difference adds to profit.
 pub fn Driver.gain(self) -> Unrounded { @constant - @budget }
 
-spec fn size_of(driver: Driver) -> Int {
+pub spec fn size_of(driver: Driver) -> Int {
   max(driver.constant - driver.budget, driver.budget - driver.constant)
 }
 
@@ -39,6 +39,13 @@ spec fn is_driver_in(driver: Driver, balances: Balances) -> Bool {
 
 pub data Ranking { named: List<Driver>, others: List<Driver> }
 
+// The largest are named, in order.
+pub spec fn Ranking.is_in_order(self) -> Bool {
+  (every named in @named {
+    every other in @others { size_of(other) <= size_of(named) }
+  }) and every at in 1..@named.size { size_of(@named[at]) <= size_of(@named[at - 1]) }
+}
+
 pub fn Ranking.of(chart: Chart, books: Ledger, limit: DriverLimit) -> Ranking {
   // Every driver is counted once, and nothing else is.
   claim every driver: Driver {
@@ -48,15 +55,7 @@ pub fn Ranking.of(chart: Chart, books: Ledger, limit: DriverLimit) -> Ranking {
   claim (result.named + result.others).sum(driver => driver.constant - driver.budget)
     == books.total(:constant) - books.total(:budget)
 
-  // The largest are named, in order.
-  claim every named in result.named {
-    every other in result.others { size_of(other) <= size_of(named) }
-  }
-
-  claim every at in 1..result.named.size {
-    size_of(result.named[at]) <= size_of(result.named[at - 1])
-  }
-
+  claim result.is_in_order()
   claim if result.others.is_empty() {
     result.named.size <= limit + 1
   } else {

@@ -19,10 +19,17 @@ pub Threshold is FromText {
   }
 }
 
+// Both sides are in tenths of a cent.
+pub spec fn Threshold.is_at_most(self, figure: Int, unit: Unit) -> Bool {
+  @amount.units <= max(figure, -figure) * unit.in_cents * 10
+}
+
 // The last decimal place of an amount.
 const thousandth: Unrounded = 1_000_000_000_000
 
 // Whether a figure that's printed in this unit stands for at least the threshold.
 pub fn Threshold.is_met_by(self, figure: i128, unit: Unit) -> Bool {
+  claim result == @is_at_most(figure, unit)
+
   figure.abs() * unit.in_unrounded >= thousandth * @amount.units
 }

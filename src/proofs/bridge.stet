@@ -30,3 +30,77 @@ proof fn close_figures_differ_little(
   require is_within(a, gain, units, kind, unit) and is_within(b, gain, 1, kind, unit)
   claim -units - 1 <= b - a <= units + 1
 }
+
+// Whether the first `count` of `all` have been shared out between `named` and `moved`.
+spec fn is_shared_out(
+  all: [Driver],
+  count: Int,
+  named: [Driver],
+  moved: [Driver],
+  least: Threshold,
+  kind: Kind,
+  unit: Unit,
+) -> Bool {
+  0 <= count <= all.size
+    and named == all[..count].filter(each => is_material(each, all, least, kind, unit))
+    and named.size + moved.size == count
+    and gain_of(named) + gain_of(moved) == gain_of(all[..count])
+    and (every each: Driver {
+      named.count_of(each) + moved.count_of(each) == all[..count].count_of(each)
+    })
+    and (every at in 1..named.size { size_of(named[at]) <= size_of(named[at - 1]) })
+    and (every each in named {
+      every other in moved { size_of(other) <= size_of(each) }
+    })
+    and (moved.size == 0
+      or (all[..count].has(moved[0]) and falls_short(moved[0], least, kind, unit)))
+    and (every each in moved { size_of(each) <= size_of(moved[0]) })
+    and every at in 0..count {
+      if falls_short(all[at], least, kind, unit) {
+        moved.size > 0 and size_of(all[at]) <= size_of(moved[0])
+      }
+    }
+}
+
+// The first driver to be moved is the largest that falls short, so it's the only one to compare
+// with.
+proof fn one_more_driver(
+  all: [Driver],
+  count: Int,
+  named: [Driver],
+  moved: [Driver],
+  least: Threshold,
+  kind: Kind,
+  unit: Unit,
+) {
+  require every at in 1..all.size { size_of(all[at]) <= size_of(all[at - 1]) }
+  require count < all.size and is_shared_out(all, count, named, moved, least, kind, unit)
+
+  spec driver = all[count]
+  spec is_outranked = moved.size > 0 and size_of(moved[0]) > size_of(driver)
+  spec stays = not is_outranked and not falls_short(driver, least, kind, unit)
+  claim if stays {
+    is_shared_out(all, count + 1, named + [driver], moved, least, kind, unit)
+  }
+
+  claim if not stays {
+    is_shared_out(all, count + 1, named, moved + [driver], least, kind, unit)
+  }
+
+  prove every each in all[..count] { size_of(driver) <= size_of(each) }
+  prove every at in count..all.size { size_of(all[at]) <= size_of(driver) }
+  prove every each in named { size_of(driver) <= size_of(each) }
+  prove if is_outranked {
+    all.has(moved[0]) and not is_material(driver, all, least, kind, unit)
+  }
+
+  prove if not is_outranked {
+    every at in 0..all.size {
+      if falls_short(all[at], least, kind, unit) { size_of(all[at]) <= size_of(driver) }
+    }
+  }
+
+  prove is_material(driver, all, least, kind, unit) == stays
+  prove all[..count + 1] == all[..count] + [driver]
+  filter_join(all[..count], [driver], each => is_material(each, all, least, kind, unit))
+}
