@@ -89,6 +89,26 @@ fn statement_rows(options: Options) -> RowLimit {
   )
 }
 
+// The statements have the same room, rows and figures with a threshold as without one.
+pub proof fn threshold_changes_no_statement(
+  chart: Chart,
+  books: Ledger,
+  rows: RowLimit,
+  options: Options,
+) {
+  require books.uses_only_leaves(chart) and not books.divisions.is_empty()
+
+  spec without = Options { ..options, threshold: none }
+  claim if statement_rows(options) returns room {
+    statement_rows(without) returns same and same == room
+  }
+
+  claim if sheet_and_bridge(chart, books, rows, without) returns before
+      and sheet_and_bridge(chart, books, rows, options) returns after {
+    before.0 == after.0
+  }
+}
+
 fn read_books(options: Options) -> (Chart, Ledger) {
   claim if succeeds {
     result.1.uses_only_leaves(result.0) and not result.1.divisions.is_empty()

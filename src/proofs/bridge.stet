@@ -1,4 +1,4 @@
-// Why the step for rounding is small.
+// Why the step for rounding is small, and what the threshold does and doesn't change.
 part of bridge
 
 // Whether a printed figure is no more than so many units from the gain that it stands for.
@@ -103,4 +103,37 @@ proof fn one_more_driver(
   prove is_material(driver, all, least, kind, unit) == stays
   prove all[..count + 1] == all[..count] + [driver]
   filter_join(all[..count], [driver], each => is_material(each, all, least, kind, unit))
+}
+
+// Budget, Currency and Actual are among these figures.
+pub proof fn threshold_changes_no_total(
+  chart: Chart,
+  books: Ledger,
+  limit: DriverLimit,
+  unit: Unit,
+  threshold: Threshold,
+) {
+  claim if Bridge.of(chart, books, limit, unit) returns before
+      and Bridge.of(chart, books, limit, unit, threshold) returns after {
+    before.rounded == after.rounded and before.exact == after.exact
+  }
+}
+
+// In a given unit, the actual rates don't decide which drivers fall short.
+pub proof fn actual_rates_move_no_driver(
+  chart: Chart,
+  a: Ledger,
+  b: Ledger,
+  limit: DriverLimit,
+  threshold: Threshold?,
+  kind: Kind,
+  unit: Unit,
+) {
+  require drivers.differ_only_at_actual_rates(a, b)
+  claim if without_immaterial(Ranking.of(chart, a, limit), threshold, kind, unit) returns before
+      and without_immaterial(Ranking.of(chart, b, limit), threshold, kind, unit) returns after {
+    before == after
+  }
+
+  drivers.actual_rates_change_no_driver(chart, a, b, limit)
 }

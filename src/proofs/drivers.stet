@@ -30,7 +30,7 @@ spec fn agree_at_planned_rates(a: Balances, b: Balances) -> Bool {
   }
 }
 
-spec fn differ_only_at_actual_rates(a: Ledger, b: Ledger) -> Bool {
+pub spec fn differ_only_at_actual_rates(a: Ledger, b: Ledger) -> Bool {
   a.divisions.size == b.divisions.size and every at, entry in a.divisions.entry_list() {
     agree_at_planned_rates(entry.value, b.divisions.entry_list()[at].value)
   }
