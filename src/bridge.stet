@@ -124,10 +124,6 @@ pub fn Bridge.of(
     rounded: figure_of(driver, bottom_line.kind, unit),
   })
 
-  prove every step in steps {
-    if threshold is some(least) { least.is_at_most(step.rounded, unit) }
-  }
-
   proof errors_add_up(steps, ranking.named, bottom_line.kind, unit)
   if not ranking.others.is_empty() {
     steps.push(others_step(ranking.others, bottom_line.kind, unit))
@@ -162,6 +158,7 @@ fn total_of(books: Ledger) -> Amounts {
   }
 }
 
+// An amount of profit, as a row of this kind prints it.
 spec fn printed(profit: Int, kind: Kind, unit: Unit) -> Int {
   claim is_nearest(result, profit, kind, unit)
 

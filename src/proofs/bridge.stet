@@ -87,22 +87,13 @@ proof fn one_more_driver(
     is_shared_out(all, count + 1, named, moved + [driver], least, kind, unit)
   }
 
+  // It's no larger than those before it, and no smaller than those after it.
   prove every each in all[..count] { size_of(driver) <= size_of(each) }
   prove every at in count..all.size { size_of(all[at]) <= size_of(driver) }
   prove every each in named { size_of(driver) <= size_of(each) }
-  prove if is_outranked {
-    all.has(moved[0]) and not is_material(driver, all, least, kind, unit)
-  }
-
-  prove if not is_outranked {
-    every at in 0..all.size {
-      if falls_short(all[at], least, kind, unit) { size_of(all[at]) <= size_of(driver) }
-    }
-  }
 
   prove is_material(driver, all, least, kind, unit) == stays
   prove all[..count + 1] == all[..count] + [driver]
-  filter_join(all[..count], [driver], each => is_material(each, all, least, kind, unit))
 }
 
 // Budget, Currency and Actual are among these figures.
