@@ -20,7 +20,8 @@ Open the page in a browser, and point at a row for its full name and exact figur
 | `--rows N` | The most rows on the page: 60 by default, and at least 3. |
 | `--unit NAME` | Round to `exact` cents, `ones`, `thousands` or `millions`. By default it suits the amounts. |
 | `--bridge N` | Draw a bridge from budget to actual above the statements, naming the N largest drivers. It takes N + 5 of the rows, and has to leave 3. |
-| `--csv` | With `--bridge`, give the bridge as CSV in place of the page. It ignores `--rows`, and is in cents unless `--unit` is given. |
+| `--threshold AMOUNT` | With `--bridge`, name no driver whose printed figure is smaller than AMOUNT, which is in the reporting currency and above zero. |
+| `--csv` | With `--bridge`, give the bridge as CSV in place of the page. It ignores a valid `--rows`, and is in cents unless `--unit` is given. |
 
 It exits with 1 for a mistake in an input, which it names by file and line, and with 2 for a wrong
 option or a file that can't be read or written.
@@ -33,7 +34,7 @@ result in these steps:
 - **The N largest drivers.** A driver is one division's account, over all its currencies. They're
   ranked by the size of their operating differences, even if their rows are folded away. If two
   accounts have the same name, the page adds the code, as in "Travel [6400]".
-- **The others,** added up. A single leftover is named instead.
+- **The others,** added up. A single leftover is named instead, unless it's below the threshold.
 - **Currency,** for the whole company.
 - **Rounding,** if the printed figures wouldn't add up without it.
 
@@ -49,6 +50,15 @@ in the bridge to a profit, and is red in both. With `--csv`, a bridge looks like
     actual,,profit,Profit,4556.00
 
 Names are written unchanged, so a spreadsheet may take one that starts with = for a formula.
+
+**With `--threshold`,** each of those drivers whose printed figure is smaller, ignoring its sign, joins
+the others. In thousands, `--threshold 50000` keeps a driver that prints as −50, and not one that
+prints as −49. Currency and Rounding are shown however small they are.
+
+- No driver is named while a larger one is among the others. Rounding can print 49,900 as 49 and
+  49,200 as 50, and then both join the others.
+- The unit can decide whether a driver is named. Give the same `--unit` to a page and its CSV, to be
+  sure that they name the same ones.
 
 ## The three files
 
@@ -112,17 +122,22 @@ Proved, about fitting the page:
 Proved, about the bridge, in every unit:
 - Its budget plus its steps is exactly its actual. Both ends are the sum of all that was booked,
   rounded, and on a page they're the figures of the company's bottom line.
-- Every driver is either named or among the others, once. The N largest are named, largest first,
-  and so is a single leftover.
+- Every driver is either named or among the others, once, and none of the others is larger than one
+  that's named, before rounding. Without a threshold, the N largest are named, largest first, and so
+  is a single leftover.
+- No named driver's figure is smaller than the threshold. Of those that would be named without it,
+  each stays, in the same order, unless it or a larger one falls short.
+- The threshold changes neither Budget, Currency and Actual, nor the statements' rows and figures.
 - A named driver has its own division and account, and the operating figure of a row with its
   amounts. The others' sum is rounded once, and Currency is the bottom line's figure.
 - Rounding is never 0, and never more units than there are other steps.
-- Two sets of books that differ only in their amounts at the actual rates have the same drivers, in
-  the same order and with the same figures.
+- Two sets of books that differ only in their amounts at the actual rates name the same drivers, in
+  the same order and with the same figures, given the same unit and threshold.
 
 Only tested:
 - How ties between drivers are broken, and which drivers show a code. Also that changing the file's
   actual rates changes only the bridge's Currency and Actual.
+- Reading `--threshold`, and that the page's bridge and the CSV's are given it.
 - The bridge as it's drawn or written: its figures, colors, flags, tooltips and waterfall, that a
   driver's division and code are whole and clear of other text, and the CSV's layout and quoting.
 - That each account with entries has a line before folding, how much a line explains, and that the
