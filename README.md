@@ -87,20 +87,24 @@ actual × (the actual rate − the planned rate).
 
 The proofs begin with an entry that has been read, and end with the rows and the bridge that are
 handed to the code that draws or writes them. They hold whenever a page or a CSV is made, and don't
-say that one will be.
+say that one will be. They take the row limit, N, the unit and the threshold as given. That these are
+the ones on your command line is only tested.
 
 Proved, about a row's figures:
 - Operating plus currency is the total difference, and that's actual minus budget, in every unit.
 - An amount is converted exactly, so a sum doesn't depend on how it's split into entries. A row's
   budget and actual are then rounded to the nearest unit.
 - A difference is favorable only if it raises profit, and unfavorable only if it lowers it. It's
-  neutral only if it's less than one printed unit. An entry's cost that rose in the reporting
-  currency never has a favorable total, and one that rose locally never has a favorable operating part.
-- An entry that met its local budget has no operating difference, and one whose rate was as planned
-  has no currency difference. The actual rate has no effect on its operating difference, nor the
-  budget on its currency difference.
+  neutral only if it's less than one printed unit.
 - A percentage is withheld exactly when the budget is zero or has the opposite sign to the actual.
   Otherwise it's right to the nearest tenth. Both go by the unrounded amounts.
+
+Proved, about a row that holds a single entry:
+- A cost that rose in the reporting currency never has a favorable total. One that rose in its own
+  currency never has a favorable operating part.
+- If it met its local budget, it has no operating difference. If its rate was as planned, it has no
+  currency difference.
+- The actual rate has no effect on its operating difference, nor the budget on its currency difference.
 
 Proved, about counting each amount once, before it's rounded to the page's unit:
 - Booking an entry adds it to its own division's account, and to no other. The company's amount for
@@ -113,11 +117,11 @@ Proved, about counting each amount once, before it's rounded to the page's unit:
 - Each line that's left after folding becomes one row, with that line's figures.
 
 Proved, about fitting the page:
-- The statements never have more rows than their limit. A bridge takes N + 5 from that limit, and
-  never has more lines than that.
-- If there's a row for each statement, one cutoff holds for the accounts and subtotals in all of
-  them. One that explains more than that has a row. One that explains less has a row only if none of
-  its siblings is below the cutoff too.
+- The statements never have more rows than their limit, and a bridge never has more than N + 5. That
+  the two together keep within `--rows` is only tested.
+- If there's a row for each statement, they all share one cutoff. An account or subtotal that explains
+  more than the cutoff has a row. One that explains less is folded, though it may keep its row if it's
+  the only such one among its siblings. That the cutoff is low enough to fill the page is only tested.
 
 Proved, about the bridge, in every unit:
 - Its budget plus its steps is exactly its actual. Both ends are the sum of all that was booked,
@@ -126,23 +130,23 @@ Proved, about the bridge, in every unit:
   that's named, before rounding. Without a threshold, the N largest are named, largest first, and so
   is a single leftover.
 - No named driver's figure is smaller than the threshold. Of those that would be named without it,
-  each stays, in the same order, unless it or a larger one falls short.
+  each stays, in the same order, unless its figure or a larger driver's is below the threshold.
 - The threshold changes neither Budget, Currency and Actual, nor the statements' rows and figures.
-- A named driver has its own division and account, and the operating figure of a row with its
-  amounts. The others' sum is rounded once, and Currency is the bottom line's figure.
-- Rounding is never 0, and never more units than there are other steps.
-- Two sets of books that differ only in their amounts at the actual rates name the same drivers, in
-  the same order and with the same figures, given the same unit and threshold.
+- A named driver has its own division and account. Its figure is its row's operating figure, signed
+  by its effect on the bottom line. The others' sum is rounded once, and Currency is the bottom
+  line's figure.
+- A Rounding step is never 0, and is at most one unit for each of the other steps.
+- What the entries are worth at the actual rates has no effect on which drivers are named, their
+  order or their figures, so long as the unit stays the same. Without `--unit`, a rate can change a
+  page's unit, and with it the figures and which drivers reach the threshold.
 
 Only tested:
-- How ties between drivers are broken, and which drivers show a code. Also that changing the file's
-  actual rates changes only the bridge's Currency and Actual.
-- Reading `--threshold`, and that the page's bridge and the CSV's are given it.
+- How ties between drivers are broken, and which drivers show a code. Also that, in a given unit,
+  changing the file's actual rates changes only the bridge's Currency and Actual.
 - The bridge as it's drawn or written: its figures, colors, flags, tooltips and waterfall, that a
   driver's division and code are whole and clear of other text, and the CSV's layout and quoting.
-- That each account with entries has a line before folding, how much a line explains, and that the
-  cutoff is low enough to fill the page. Also how ties are broken, which divisions share the last
-  row, and the name and kind of a shared row.
+- That each account with entries has a line before folding, and how much a line explains. Also how
+  ties are broken, which divisions share the last row, and the name and kind of a shared row.
 - Reading the files and refusing bad ones. That includes booking each row of the file once, with
   its own rates and its account's kind, telling the divisions apart by their names whatever their
   capitals, refusing total rows, and giving each account the parent that the file names.
@@ -159,4 +163,5 @@ compared with src/model.tests, which works out each row and the bridge from the 
 
 A file whose sums could overflow is refused, and each sum is also checked at run time.
 Half a million entries take about half a second and 220 MB, with or without a short bridge. A page
-that names all of them as drivers takes about 2 seconds and 1 GB.
+that names all of them as drivers takes about 2 seconds and 1 GB. One that spreads them over 50,000
+divisions and 50,000 accounts takes about 15 seconds.
