@@ -569,3 +569,71 @@ test "a threshold names no smaller driver, and leaves the ends, Currency and the
     expect with_threshold == without and without.0.size == 3
   })
 }
+
+// ## Folding
+
+// Each row's division, name and total difference.
+fn totals_on(result: CommandResult) -> List<Text> {
+  Page.of(result.stdout).rows.map(row => {
+    "{row.division()}: {row.name.words()} {row.figures[4].words()}"
+  })
+}
+
+const taxed_accounts = profit_accounts + "\ntax,Tax,profit,expense\n"
+
+test "the account that's all of the miss has a row, and costs that cancel out don't"
+    with scenarios {
+  amounts = """
+    East,sales,USD,5000,4100
+    East,wages,USD,1000,1500
+    East,rent,USD,1000,500
+    East,tax,USD,100,100
+    """
+
+  with_files(() => {
+    expect totals_on(run_on(taxed_accounts, amounts, "--rows 3"))
+      == ["East: Sales −900", "East: 2 others: Costs, Tax 0", "East: Profit −900"]
+  })
+}
+
+test "the division that's all of the miss has a row, and one that's on budget doesn't"
+    with scenarios {
+  amounts = """
+    East,sales,USD,5000,4100
+    West,wages,USD,3000,5000
+    West,rent,USD,3000,1000
+    North,tax,USD,100,100
+    """
+
+  with_files(() => {
+    expect totals_on(run_on(taxed_accounts, amounts, "--rows 3"))
+      == ["All divisions: Profit −900", "East: Profit −900", "2 other divisions: Profit 0"]
+  })
+}
+
+test "a lawsuit has a row among a thousand smaller differences that cancel out" with scenarios {
+  var chart = "account,name,parent,kind\nprofit,Profit,,income\n"
+    + "sales,Sales,profit,income\ncosts,Costs,profit,expense\n"
+  var amounts = ""
+  divisions = ["East", "West", "North", "South", "Central"]
+  for division in divisions {
+    amounts.add("{division},sales,USD,3000000,3000000\n{division},bank,USD,500,500\n")
+  }
+
+  for department in 1..=10 {
+    chart.add("d{department},Department {department},costs,expense\n")
+    for item in 1..=20 {
+      id = "d{department}-{item}"
+      chart.add("{id},Item {department}.{item},d{department},expense\n")
+      actual = if item % 2 == 1 { 8000 } else { 10_000 }
+      for division in divisions { amounts.add("{division},{id},USD,9000,{actual}\n") }
+    }
+  }
+
+  chart.add("bank,Bank fees,costs,expense\nlaw,Lawsuit,costs,expense\n")
+  amounts.add("North,law,USD,0,15000\n")
+  with_files(() => {
+    expect totals_on(run_on(chart, amounts, "")).filter(row => row.contains(": Lawsuit"))
+      == ["All divisions: Lawsuit +15,000", "North: Lawsuit +15,000"]
+  })
+}
