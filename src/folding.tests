@@ -101,7 +101,7 @@ data Sizes { chosen: List<Unrounded> = [], folded: List<Unrounded> = [] }
 fn Sizes.note(edit self, company: Company, whole: model.Line, shown: Line) {
   var with_rows = List<Unrounded>()
   for part in whole.parts {
-    explained = model.explained_by(company, part.entries)
+    explained = model.explained_by(company, part)
     if shown.parts.first_where(row => row.heading.name == part.name) is some(row) {
       with_rows.push(explained)
       @note(company, part, row)
@@ -134,7 +134,7 @@ test "the page is filled, and nothing is folded to make room for something small
       sizes.note(company, whole.bottom_line, (shown else panic("it has a row")).bottom_line)
     } else if whole.title != "All divisions" {
       edit noted = if shown is none { sizes.folded } else { sizes.chosen }
-      noted.push(model.explained_by(company, whole.bottom_line.entries))
+      noted.push(model.own_size(company, whole.bottom_line))
     }
   }
 

@@ -19,8 +19,14 @@ pub type Line {
 }
   claim @parts.is_empty() or adds_up_to(@parts, @amounts)
   claim @row_count == 1 + @parts.sum(part => part.row_count)
-  claim @movement >= 0
-  claim every part in @parts { part.movement <= @movement }
+  // A line ranks with the largest difference that it could show, on its own row or on one under it.
+  claim own_size(@amounts) <= @movement and every part in @parts { part.movement <= @movement }
+  claim own_size(@amounts) == @movement or any part in @parts { part.movement == @movement }
+
+// The size of a row's operating difference plus the size of its currency difference.
+spec fn own_size(amounts: Amounts) -> Int {
+  (amounts.constant - amounts.budget).abs() + (amounts.actual - amounts.constant).abs()
+}
 
 pub spec fn adds_up_to(parts: [Line], total: Amounts) -> Bool {
   parts.sum(part => part.amounts.budget) == total.budget

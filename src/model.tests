@@ -26,14 +26,6 @@ fn gain(company: Company, entry: Entry, amount: Int, rate: Int) -> i128 {
   if company.accounts[entry.account].kind == :income { worth } else { -worth }
 }
 
-// How much of the difference some entries explain. They're netted only within each account.
-pub fn explained_by(company: Company, entries: [Entry]) -> i128 {
-  entries.group_by(entry => entry.account).values().sum(group => {
-    profit = profit_of(company, group)
-    (profit.constant - profit.budget).abs() + (profit.actual - profit.constant).abs()
-  })
-}
-
 // The accounts on the way from the bottom line down to this one.
 fn path_to(company: Company, account: Int) -> List<Int> {
   parent = company.accounts[account].parent else return [account]
@@ -81,12 +73,22 @@ type Choice = (Int, List<Int>)
 
 fn lines_below(line: Line) -> List<Line> { line.parts.flat_map(part => [part] + lines_below(part)) }
 
+pub fn own_size(company: Company, line: Line) -> i128 {
+  profit = profit_of(company, line.entries)
+  profit.operating().abs() + profit.currency().abs()
+}
+
+// The largest own size of this line, or of any below it.
+pub fn explained_by(company: Company, line: Line) -> i128 {
+  ([line] + lines_below(line)).map(each => own_size(company, each)).max() else panic("it has one")
+}
+
 // Those that explain most come first, and then those that are higher in the tree.
 fn choices_in_order(company: Company, all: [Statement]) -> List<Choice> {
   var ranked = List<(i128, Int, List<Int>, Int)>()
   for position, statement in all {
     for line in lines_below(statement.bottom_line) {
-      ranked.push((-explained_by(company, line.entries), line.path.size, line.path, position))
+      ranked.push((-explained_by(company, line), line.path.size, line.path, position))
     }
   }
 
@@ -120,7 +122,7 @@ fn all_folded(all: [Statement], chosen: Set<Choice>) -> List<Statement> {
 }
 
 fn with_other_divisions(company: Company, all: [Statement], limit: Int) -> List<Statement> {
-  by_size = all[1..].sorted_by(each => -explained_by(company, each.bottom_line.entries))
+  by_size = all[1..].sorted_by(each => -own_size(company, each.bottom_line))
   rest = by_size[limit - 2..]
   entries = rest.flat_map(each => each.bottom_line.entries)
   others = Statement {

@@ -20,12 +20,12 @@ test "several divisions follow the whole company" {
   expect all[0].bottom_line.amounts == in_cents(225_00, 240_00, 270_00)
 }
 
-test "differences that cancel out still count as movement" {
+test "where differences cancel out, the largest of them is the movement" {
   line = statements_of(
     "North,goods,EUR,120,100\nNorth,wages,USD,9,8\nNorth,rent,USD,1,2\n"
   )[0].bottom_line
   expect line.amounts.actual == line.amounts.budget
-  expect line.movement == cents(25_00 + 25_00 + 1_00 + 1_00)
+  expect line.movement == cents(25_00 + 25_00)
 }
 
 fn expect_same(company: Company, line: Line, expected: model.Line) {
@@ -35,7 +35,7 @@ fn expect_same(company: Company, line: Line, expected: model.Line) {
   profit = model.profit_of(company, expected.entries)
   expect line.amounts
     == Amounts { budget: profit.budget, constant: profit.constant, actual: profit.actual }
-  expect line.movement == model.explained_by(company, expected.entries)
+  expect line.movement == model.explained_by(company, expected)
 
   expect line.parts.size == expected.parts.size
   for at, part in line.parts { expect_same(company, part, expected.parts[at]) }
