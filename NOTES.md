@@ -16,7 +16,8 @@
 3. A percentage is withheld when the budget is zero or has the opposite sign, and only then.
 4. A move in an exchange rate is never shown as performance, nor performance as a currency effect.
 5. Every amount is counted once. Each subtotal is the sum of its rows, however much is folded.
-6. The statement fits the page, and no account is folded away to make room for a smaller one.
+6. The statement fits the page, and no account is folded away to make room for a smaller one. Nor is
+   one folded for a subtotal, unless that or a line under it has an own size at least as large.
 7. The same amount has the same length in every division.
 8. No entry is counted twice because of how its division's name is capitalized.
 9. An axis label means the amount at its mark.
@@ -36,8 +37,6 @@
   loss. An actual amount of zero has no sign, so it gets its 100%.
 - The part of a difference that needs both a new amount and a new rate is a currency effect.
 - There are two scales, one for amounts and one for differences. All the divisions share each.
-- How much an account explains is the size of its operating difference plus the size of its currency
-  difference, so two large effects can't hide by canceling out.
 - Entries are converted and added up without rounding. Each row is then rounded, with halves away
   from zero.
 - A printed difference is the gap between rounded amounts, so it can be up to one unit from the exact
@@ -54,9 +53,8 @@
   currency. One without a suffix counts in the page's unit.
 - The summary uses the rounded figures, but says "on budget" only if that's so to the cent. Any other
   difference that prints as 0 is "less than 1" above or below.
-- Every division gets a row before any account does, even if that leaves no account on the page. If
-  they don't all fit, those that explain least share the last row. With one division, there's no
-  separate statement for the company.
+- Every division gets a row before any account does, even if that leaves no account on the page.
+  With one division, there's no separate statement for the company.
 - Between accounts that explain the same amount, the one that's higher in the tree is opened first.
 - Folded siblings share a row after the others. A mix of income and costs is marked "net", and takes
   its subtotal's kind. A single account that's left over keeps its own row.

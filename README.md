@@ -26,6 +26,18 @@ Open the page in a browser, and point at a row for its full name and exact figur
 It exits with 1 for a mistake in an input, which it names by file and line, and with 2 for a wrong
 option or a file that can't be read or written.
 
+## What gets a row
+
+A row's **own size** is the size of its operating difference plus the size of its currency
+difference, unrounded. An account explains its own size. A subtotal explains its own size, or the
+most that any one line under it explains, whichever is larger. Lines get rows in that order, up to
+the first that doesn't fit.
+
+So a subtotal may keep a closed row, even one of zeros, when the larger account inside it just fails
+to fit. Raise `--rows` to see that account.
+
+If the divisions don't all fit, those whose bottom lines have the smallest own size share the last row.
+
 ## The bridge
 
 The bridge says why the whole company's bottom line moved. It goes from the budget to the actual

@@ -82,7 +82,8 @@ spec fn shares_last_row(page: [Statement], all: [Statement]) -> Bool {
     and every basis: Basis { total_of(page[1..], basis) == total_of(all[1..], basis) }
 }
 
-// Shows the divisions that moved most, and adds up the others on the last row.
+// Shows the divisions whose bottom lines moved most, and adds up the others on the last row.
+// They're collapsed before they're ranked, since nothing under a bottom line will be seen.
 fn fold_divisions(all: [Statement], limit: RowLimit) -> List<Statement> {
   require all.size > limit
   claim result.size == limit and row_count(result) == limit

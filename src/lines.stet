@@ -11,7 +11,7 @@ pub data Heading { name: Text, kind: Kind, role: Role, order: Int }
 pub type Line {
   pub readonly heading: Heading,
   pub readonly amounts: Amounts,
-  // How much of the difference the accounts in this line explain, with nothing netted off.
+  // How much of the difference this line explains.
   pub readonly movement: Unrounded,
   pub readonly parts: List<Line> = [],
   // The rows that it takes to show this line and everything under it.
@@ -25,7 +25,9 @@ pub type Line {
 
 // The size of a row's operating difference plus the size of its currency difference.
 spec fn own_size(amounts: Amounts) -> Int {
-  (amounts.constant - amounts.budget).abs() + (amounts.actual - amounts.constant).abs()
+  operating = amounts.constant - amounts.budget
+  currency = amounts.actual - amounts.constant
+  max(operating, -operating) + max(currency, -currency)
 }
 
 pub spec fn adds_up_to(parts: [Line], total: Amounts) -> Bool {
@@ -34,15 +36,20 @@ pub spec fn adds_up_to(parts: [Line], total: Amounts) -> Bool {
     and parts.sum(part => part.amounts.actual) == total.actual
 }
 
-pub fn Line.single(take heading: Heading, amounts: Amounts) -> Line {
+fn size_of(amounts: Amounts) -> Unrounded {
   operating = amounts.constant - amounts.budget
   currency = amounts.actual - amounts.constant
-  Line { heading, amounts, movement: operating.abs() + currency.abs() }
+  operating.abs() + currency.abs()
+}
+
+pub fn Line.single(take heading: Heading, amounts: Amounts) -> Line {
+  Line { heading, amounts, movement: size_of(amounts) }
 }
 
 // A line that's the sum of `parts`, and shows them.
 pub fn Line.total(take heading: Heading, take parts: List<Line>) -> Line {
   claim adds_up_to(old parts, result.amounts)
+  claim result.heading == old heading and result.parts == old parts
 
   amounts = Amounts {
     budget: parts.sum(part => part.amounts.budget),
@@ -50,14 +57,14 @@ pub fn Line.total(take heading: Heading, take parts: List<Line>) -> Line {
     actual: parts.sum(part => part.amounts.actual),
   }
 
-  movement = parts.sum(part => part.movement)
+  movement = max(size_of(amounts), parts.map(part => part.movement).max() else 0)
   row_count = 1 + parts.sum(part => part.row_count)
   Line { heading, amounts, movement, parts, row_count }
 }
 
-// The same line, on one row.
+// The same line, on one row, where it explains only its own size.
 pub fn Line.collapsed(self) -> Line {
   claim result.amounts == @amounts and result.row_count == 1
 
-  Line { heading: @heading, amounts: @amounts, movement: @movement }
+  Line.single(@heading, @amounts)
 }

@@ -633,7 +633,9 @@ test "a lawsuit has a row among a thousand smaller differences that cancel out" 
   chart.add("bank,Bank fees,costs,expense\nlaw,Lawsuit,costs,expense\n")
   amounts.add("North,law,USD,0,15000\n")
   with_files(() => {
-    expect totals_on(run_on(chart, amounts, "")).filter(row => row.contains(": Lawsuit"))
-      == ["All divisions: Lawsuit +15,000", "North: Lawsuit +15,000"]
+    result = run_on(chart, amounts, "")
+    expect Page.of(result.stdout).summary().ends_with("in USD thousands.")
+    expect totals_on(result).filter(row => row.contains(": Lawsuit"))
+      == ["All divisions: Lawsuit +15", "North: Lawsuit +15"]
   })
 }
