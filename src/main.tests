@@ -639,3 +639,34 @@ test "a lawsuit has a row among a thousand smaller differences that cancel out" 
       == ["All divisions: Lawsuit +15", "North: Lawsuit +15"]
   })
 }
+
+// ## Negative costs
+
+test "costs that were exported as negative numbers are refused, and nothing is saved"
+    with scenarios {
+  amounts = "East,sales,USD,1000,1000\nEast,wages,USD,-400,-470\nEast,rent,USD,0,10\n"
+  options = each("-o page.svg", "--bridge 2 --csv")
+  with_files(() => {
+    expect run_on(profit_accounts, amounts, options) == CommandResult {
+      exit_code: 1,
+      stderr: "variance: amounts: the costs add up to less than zero, in both the budget and the "
+        + "actual column, so write costs as positive numbers\n",
+    }
+
+    expect read_file("page.svg") is none
+  })
+}
+
+// The budgets come to less than zero only before the yen are converted.
+test "negative costs are taken if the budgets still come to more than zero" with scenarios {
+  amounts = "East,sales,USD,1000,1000\nEast,wages,USD,400,-470\nJapan,rent,JPY,-5000,-4000\n"
+  with_files(() => {
+    expect run_on(profit_accounts, amounts, "--bridge 2 --csv") == printed_csv([
+      "budget,,profit,Profit,635.00",
+      "driver,East,wages,Wages,870.00",
+      "driver,Japan,rent,Rent,-7.00",
+      "currency,,,Currency,-4.00",
+      "actual,,profit,Profit,1494.00",
+    ])
+  })
+}
