@@ -59,7 +59,21 @@ pub fn Company.of(recipe: Recipe) -> Company {
   }
 
   entries = random_entries(edit rng, tree, currencies, recipe.sizes)
-  Company { accounts: tree, currencies, entries }
+  Company { accounts: tree, currencies, entries }.acceptable()
+}
+
+// Whether the budgets and the actuals of its costs both come to less than zero, at planned rates.
+pub fn Company.has_negative_costs(self) -> Bool {
+  costs = @entries.filter(entry => @accounts[entry.account].kind == :expense)
+  costs.sum(entry => i128(entry.budget) * entry.currency.planned) < 0
+    and costs.sum(entry => i128(entry.actual) * entry.currency.planned) < 0
+}
+
+// Turning every sign around mends negative costs, and keeps each tie and each sum of zero.
+fn Company.acceptable(self) -> Company {
+  if not @has_negative_costs() { return self }
+  entries = @entries.map(entry => Entry { ..entry, budget: -entry.budget, actual: -entry.actual })
+  Company { ..self, entries }
 }
 
 // Changes one budget for each division and currency, so that together they come to no profit.
@@ -71,7 +85,7 @@ pub fn Company.planned_to_break_even(self) -> Company {
     entries.extend(group[1..])
   }
 
-  Company { ..self, entries }
+  Company { ..self, entries }.acceptable()
 }
 
 fn Company.sign_of(self, entry: Entry) -> Int {

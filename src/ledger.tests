@@ -1,3 +1,5 @@
+import random
+import ./companies { Company, Recipe }
 import ./input { Problem }
 import ./samples { in_cents }
 
@@ -70,6 +72,54 @@ test "the converted amounts can come to 10 quintillion, whatever their signs, an
   expect ledger_of(rows + "A,sales,JPY,0,0.001\n") fails Problem {
     line: 1252,
     message: "the converted amounts so far come to more than 10 quintillion",
+  }
+}
+
+test "a file is refused exactly when its costs come to less than zero in both columns" (
+  recipe: Recipe,
+) {
+  var company = Company.of(recipe), rng = random.new(recipe.seed)
+  (budgets_turned, actuals_turned) = (each(0.0, 0.5, 1.0), each(0.0, 0.5, 1.0))
+  for edit entry in company.entries {
+    if rng.chance(budgets_turned) { entry.budget = -entry.budget }
+    if rng.chance(actuals_turned) { entry.actual = -entry.actual }
+  }
+
+  if company.has_negative_costs() {
+    expect company.books() fails Problem { line: none, .. }
+  } else {
+    _ = company.books()
+  }
+}
+
+// This doesn't add anything up, so it can't share a mistake in the rule.
+test "an export that writes every cost as a negative number is never drawn" (recipe: Recipe) {
+  var company = Company.of(recipe), has_costs = false
+  for edit entry in company.entries {
+    if company.accounts[entry.account].kind == :income { continue }
+    entry.budget = -1 - entry.budget.abs()
+    entry.actual = -1 - entry.actual.abs()
+    has_costs = true
+  }
+
+  if has_costs { expect company.books() fails Problem { line: none, .. } }
+}
+
+test "the costs are added up over all divisions, unrounded and at the planned rates" {
+  (rows, is_refused) = each(
+    ("A,costs,JPY,-0.001,-0.001\n", true),
+    ("A,costs,USD,0,-1\n", false),
+    ("A,costs,USD,-1,0\n", false),
+    ("A,sales,USD,-1,-1\n", false),
+    ("A,costs,USD,-5,-5\nB,costs,USD,5,4\n", false),
+    ("A,costs,USD,-115,-115\nB,costs,EUR,100,100\n", true),
+    ("A,costs,USD,115,115\nB,costs,EUR,-200,-100\n", false),
+  )
+
+  if is_refused {
+    expect ledger_of(rows) fails Problem { line: none, .. }
+  } else {
+    _ = ledger_of(rows)
   }
 }
 
