@@ -23,8 +23,8 @@ Open the page in a browser, and point at a row for its full name and exact figur
 | `--threshold AMOUNT` | With `--bridge`, name no driver whose printed figure is smaller than AMOUNT, which is in the reporting currency and above zero. |
 | `--csv` | With `--bridge`, give the bridge as CSV in place of the page. It ignores a valid `--rows`, and is in cents unless `--unit` is given. |
 
-It exits with 1 for a mistake in an input, which it names by file and line, and with 2 for a wrong
-option or a file that can't be read or written.
+It exits with 1 for a mistake in an input, which it names by file and, if it has one, by line. It
+exits with 2 for a wrong option or a file that can't be read or written.
 
 ## What gets a row
 
@@ -80,12 +80,18 @@ They're UTF-8 CSV with a header row. Columns can be in any order, and extra ones
   kind is `income` or `expense`, and a subtotal such as gross profit is `income`. Siblings are drawn
   in the file's order, above their subtotal. A blank name is replaced by the account.
 - **Amounts** have `division,account,currency,budget,actual`, in the local currency, for accounts
-  that have no children. Write costs as positive numbers. A division can use several currencies.
+  that have no children. A division can use several currencies.
   Names that differ only in capitals are one division, but accounts and currencies match exactly.
   The Turkish ı and İ match i, so "Kır" and "Kir" are one division. A dropped accent makes a
   different division, so "ILE-DE-FRANCE" and "Île-de-France" are two.
 - **Rates** have `currency,planned,actual`, and say what one unit is worth in the reporting currency,
   which needn't be listed.
+
+**Write costs as positive numbers.** All the entries on expense accounts are added up, over all the
+divisions, unrounded and at the planned rates. If both the budgets and the actuals come to less than
+zero, the amounts file is refused. Any other negative amount, such as a refund, is taken as it is.
+So other wrong signs aren't noticed, such as negative income, or negative costs in just one column or
+in one small division.
 
 **Remove an export's totals and subtotals from the amounts first.** A division that's named "Total",
 "Totals", "Grand total" or "All divisions", in any capitals, is refused unless it's the only one.
@@ -161,7 +167,8 @@ Only tested:
   ties are broken, which divisions share the last row, and the name and kind of a shared row.
 - Reading the files and refusing bad ones. That includes booking each row of the file once, with
   its own rates and its account's kind, telling the divisions apart by their names whatever their
-  capitals, refusing total rows, and giving each account the parent that the file names.
+  capitals, refusing total rows and negative costs, and giving each account the parent that the file
+  names.
 - All that's drawn: the figures, colors, flags, percentages, tooltips and summary, and that the bars,
   markers, diamonds and axes are on scales that the divisions share.
 - That an axis label means the amount at its mark, and that each title and each rate that moved is

@@ -83,7 +83,7 @@ pub fn parse_amounts(text: Str, chart: Chart, rates_by_currency: Map<Text, Rates
   }
 
   var ledger = Ledger {}, first_lines = Map<(Text, Size, Text), Int>()
-  var roster = Roster.new(), turnover: Unrounded = 0
+  var roster = Roster.new(), turnover: Unrounded = 0, costs = Amounts {}
   input.each_record(text, ["division", "account", "currency", "budget", "actual"], record => {
     invariant ledger.uses_only_leaves(chart)
 
@@ -106,13 +106,26 @@ pub fn parse_amounts(text: Str, chart: Chart, rates_by_currency: Map<Text, Rates
       fail record.problem("the converted amounts so far come to more than 10 quintillion")
     }
 
+    if kind == :expense { costs = costs.plus(amounts) }
     ledger.book(division, account, amounts)
     ledger.rates_used[currency] = rates
   })
 
   if ledger.divisions.is_empty() { fail input.Problem { message: "there are no amounts" } }
   roster.refuse_totals()
+  refuse_negative_costs(costs)
   ledger
+}
+
+// Costs that add to profit, both as planned and as spent, were exported with the wrong sign, which
+// would make overspending good news.
+fn refuse_negative_costs(costs: Amounts) {
+  if costs.budget > 0 and costs.constant > 0 {
+    fail input.Problem {
+      message: "the costs add up to less than zero, in both the budget and the actual column, "
+        + "so write costs as positive numbers",
+    }
+  }
 }
 
 fn account_in(record: Record, chart: Chart) -> Size {

@@ -43,8 +43,8 @@ grep -q '>500000 others<' page.svg
 # The deepest tree, fully open, with the largest amounts at a rate that takes them to the limit.
 printf 'currency,planned,actual\nXXX,0.000000000001,542.101086242752\n' > rates.csv
 awk 'BEGIN {
-  print "account,name,parent,kind\n0,,,income"
-  for (level = 1; level < 1000; level++) print level ",," level - 1 ",expense"
+  print "account,name,parent,kind\n0,,,expense"
+  for (level = 1; level < 1000; level++) print level ",," level - 1 ",income"
 }' > accounts.csv
 cat > amounts.csv <<END
 division,account,currency,budget,actual
@@ -60,6 +60,13 @@ list --bridge 1
 grep -q '^actual,,0,0,9999999999999995996.99$' bridge.csv
 list --bridge 1 --threshold 9223372036854775.807
 grep -q '^others,,,1 other,18446.74$' bridge.csv
+
+# As costs they're refused, since their budgets too come to less than zero, if only by 10^-15.
+sed 's/income$/expense/' accounts.csv > costs.csv
+status=0
+"$PROGRAM" costs.csv amounts.csv rates.csv -c USD 2> error.txt || status=$?
+test "$status" -eq 1
+grep -q 'amounts.csv: .* write costs as positive numbers' error.txt
 
 # At the largest rate they're refused, and don't overflow.
 printf 'currency,planned,actual\nXXX,0.000000000001,9223372.036854775807\n' > rates.csv
