@@ -670,3 +670,21 @@ test "negative costs are taken if the budgets still come to more than zero" with
     ])
   })
 }
+
+// ## Names in any script
+
+// These are escaped so that an editor doesn't reorder the lines that they're on.
+const dirham = "\u{62f}.\u{625}"
+const shekel = "\u{5e9}\u{5f4}\u{5d7}"
+
+test "a rate reads from planned to actual after a currency in Arabic or Hebrew" with scenarios {
+  amounts =
+    "Dubai,sales,{dirham},1000,1000\nHaifa,sales,{shekel},1000,1000\nParis,sales,EUR,100,100\n"
+  rates = "{dirham},0.25,0.28\n{shekel},0.31,0.27\nEUR,1.1,1.2\n"
+  with_files(() => {
+    [line] = small_page(amounts, rates).rate_lines() else panic("one line")
+    expect reader.visible(line.words())
+      == "Planned → actual rates, in USD: {dirham} 0.25 → 0.28; {shekel} 0.31 → 0.27; EUR 1.1 → 1.2."
+    expect reader.reordered_in(line.words()) == [dirham, shekel]
+  })
+}

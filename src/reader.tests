@@ -1,4 +1,5 @@
 // Reads a finished page back, as a person would see it. The SVG has one element on each line.
+import unicode
 import ./svg { Area, Font }
 
 pub fn between(text: Str, before: Str, after: Str) -> Text {
@@ -194,4 +195,57 @@ pub fn Page.grid_at(self, middle: F64) -> List<F64> {
     if (each.middle() - middle).abs() > each.number("height") / 2.0 { return none }
     each.number("x") + 0.5
   })
+}
+
+// ## Text that runs from right to left
+
+pub fn visible(words: Str) -> Text {
+  var shown = ""
+  for letter in words.chars {
+    if not unicode.is_default_ignorable(letter) { shown.push_char(letter) }
+  }
+
+  shown
+}
+
+const right_to_left: List<unicode.Script> = [
+  :arabic,
+  :hebrew,
+  :syriac,
+  :thaana,
+  :nko,
+  :mandaic,
+  :phoenician,
+  :adlam,
+]
+
+// The stretches of a line that a browser may reorder. This is a cautious outline of Unicode's
+// bidirectional algorithm. A right-to-left letter draws in each digit or letter like it that
+// follows, up to the next left-to-right letter or mark. A control draws in everything until it's
+// closed.
+pub fn reordered_in(words: Str) -> List<Text> {
+  var stretches = List<Text>(), since = "", is_turning = false, open = List<Char>()
+  for letter in words.chars {
+    if letter is '\u{202a}' | '\u{202b}' | '\u{202d}' | '\u{202e}' | '\u{2066}'..='\u{2068}' {
+      open.push(letter)
+    }
+
+    turns = not open.is_empty() or letter == '\u{200f}' or right_to_left.has(unicode.script(letter))
+    if turns and not is_turning {
+      stretches.push("")
+      since.clear()
+    }
+
+    is_turning = turns or (is_turning and letter != '\u{200e}' and not unicode.is_letter(letter))
+    since.push_char(letter)
+    if turns or (is_turning and letter.is_digit()) {
+      stretches[stretches.size - 1].add(replace(edit since, ""))
+    }
+
+    isolate = open.find_last_where(control => control >= '\u{2066}')
+    if letter == '\u{2069}' and isolate is some(at) { open.truncate(at) }
+    if letter == '\u{202c}' and isolate != open.size - 1 { _ = open.pop() }
+  }
+
+  stretches.map(stretch => visible(stretch))
 }
