@@ -688,3 +688,18 @@ test "a rate reads from planned to actual after a currency in Arabic or Hebrew" 
     expect reader.reordered_in(line.words()) == [dirham, shekel]
   })
 }
+
+test "a driver's name and code don't reorder each other, and are unchanged in the CSV"
+    with scenarios {
+  chart = "account,name,parent,kind\nprofit,,,income\n"
+    + "{shekel},{dirham},profit,expense\n6400,{dirham},profit,expense\n"
+  with_files(() => {
+    drawn =
+      Page.of(run_on(chart, "{shekel},{shekel},USD,1,4\nA,6400,USD,1,3\n", "--bridge 2").stdout)
+    expect drawn.bridge[1..3].map(row => reader.reordered_in(row.name.words()))
+      == [[dirham, shekel], [dirham]]
+    expect reader.reordered_in(drawn.bridge[1].tooltip) == [shekel, dirham, shekel]
+    expect run_command("{command} --bridge 2 --csv").stdout
+      .contains("\ndriver,{shekel},{shekel},{dirham},-3.00\n")
+  })
+}

@@ -1,6 +1,7 @@
 // Reads finished pages back, and compares what a reader would see with a plain model that's
 // worked out from the entries alone.
 import random { Rng }
+import unicode
 import ./companies { Company, Count, Entry, Limit, Recipe }
 import ./folding
 import ./ledger
@@ -549,5 +550,66 @@ test "a driver's code is shown in full, exactly when another account has its nam
       or (shown.size > 15 and shown.ends_with("…") and name.starts_with(shown.trim_suffix("…")))
     expect steps_on(page)[at].tooltip.starts_with("{driver.division}, {name}{code}: ")
     expect label.area().right() < page.rows[0].figures[0].area().x
+  }
+}
+
+// ## Names in any script
+
+// Letters and digits of several scripts, punctuation, a paragraph's end, and each direction
+// control.
+const any_script =
+  "\u{62f}\u{625}\u{661}\u{5e9}\u{710}\u{780}\u{7ca}\u{840}\u{8a0}\u{fb2a}\u{fdfc}\u{fefb}"
+    + "\u{10900}\u{1e900}a円7 .(]\u{2029}\u{61c}\u{200e}\u{200f}"
+    + "\u{202a}\u{202b}\u{202c}\u{202d}\u{202e}\u{2066}\u{2067}\u{2068}\u{2069}"
+
+// Makes a name that isn't in `names` yet, and adds it. A few are long enough to be cut short.
+fn new_name(edit rng: Rng, edit names: List<Text>) -> Text {
+  letters = any_script.char_list()
+  var name = "#{names.size}#"
+  for _ in 0..rng.below([3, 3, 8, 120][rng.below(4)]) {
+    letter = letters[rng.below(letters.size)]
+    name = if rng.chance(0.5) { "{name}{letter}" } else { "{letter}{name}" }
+  }
+
+  names.push(reader.visible(name))
+  unicode.trim(name)
+}
+
+test "no name, in any script, reorders what's beside it on the page or in a tooltip" (
+  recipe: Recipe,
+  limit: Limit,
+  count: Count,
+  unit: Unit,
+) {
+  var company = Company.of(recipe), rng = random.new(recipe.seed), names = List<Text>()
+  var divisions = Map<Text, Text>()
+  for edit entry in company.entries {
+    entry.division = divisions.get_or_insert(entry.division, new_name(edit rng, edit names))
+  }
+
+  // Some accounts share a name, so that their codes are shown.
+  for at in 0..company.accounts.size {
+    company.accounts[at].name = if at > 0 and rng.chance(0.3) {
+      company.accounts[rng.below(at)].name
+    } else {
+      new_name(edit rng, edit names)
+    }
+  }
+
+  (chart, books) = company.books()
+  sheet = Sheet.of(folding.fit(company.statements(), limit.rows()), unit)
+  bridge = Bridge.of(chart, books, count, unit)
+  var rates = Map<Text, Rates>()
+  for _ in 0..count {
+    rates[new_name(edit rng, edit names)] = Rates { planned: 0.25, actual: 0.28 }
+  }
+
+  title = new_name(edit rng, edit names)
+  caption = Caption { title, currency: new_name(edit rng, edit names), rates }
+  for line in draw(sheet, caption, bridge).lines() {
+    if not line.starts_with("<text ") and not line.starts_with("<title>") { continue }
+    for stretch in reader.reordered_in(Element { source: line }.words()) {
+      expect names.any(name => name.contains(stretch.trim_suffix("…")))
+    }
   }
 }
