@@ -31,6 +31,8 @@
 14. No named driver's printed figure is smaller than the threshold.
 15. The threshold never changes the bridge's Budget, Currency or Actual, nor the statements' rows and
     figures.
+16. Every rate that moved reads from planned to actual, left to right. No name, in any script, reorders
+    the figures or words beside it.
 
 ## Other rules that a user would notice
 - "The opposite sign" is the opposite of the actual amount's, as when a planned profit becomes a
@@ -64,6 +66,8 @@
 - The rates that moved are listed in the order that the amounts first use them. The list breaks only
   between currencies, and its lines don't count against `--rows`. One that's too long for a line
   widens the page.
+- Among other words, on the page or in a tooltip, a right-to-left name has invisible direction marks
+  around it. Text that's copied from the page has them too. The CSV has none added.
 - Accounts, divisions and currencies are matched exactly, apart from spaces of any kind around them.
   Divisions also match if they differ only in capitals (so ß matches SS), in how a space or an accent
   is encoded, or in invisible characters. The first spelling is shown.

@@ -174,6 +174,8 @@ Only tested:
 - That an axis label means the amount at its mark, and that each title and each rate that moved is
   whole, on the page and clear of other text. Text is measured by an estimate of Helvetica's widths,
   which is checked for bold Latin, Greek and Cyrillic letters. A much wider font could still overlap.
+- That no name, in any script, reorders the figures or words beside it, so each rate reads from
+  planned to actual. The tests use an outline of Unicode's rules for this, and not a browser.
 - Choosing the unit, cutting other text to fit, and saving the page all or nothing.
 
 src/companies.tests generates companies with a ladder of profits or a random tree, up to seven

@@ -4,6 +4,7 @@ import ./ledger { Ledger }
 import ./lines { Heading, Line }
 import ./money { Basis, Unrounded }
 import ./statements { Statement, has_whole_ledger, total_of }
+import ./wording
 
 // The smallest page shows the whole company, one division and the rest of them.
 pub type RowLimit = Int where it >= 3
@@ -223,7 +224,7 @@ spec fn is_split_of(whole: [Line], some_of: [Line], rest: [Line]) -> Bool {
 fn remainder_heading(rest: [Line], parent: Heading) -> Heading {
   first = rest[0].heading
   is_mixed = rest.any(line => line.heading.kind != first.kind)
-  names = rest.map(line => line.heading.name).join(", ")
+  names = rest.map(line => wording.isolated(line.heading.name)).join(", ")
   Heading {
     name: "{rest.size} others{if is_mixed { ", net" } else { "" }}: {names}",
     kind: if is_mixed { parent.kind } else { first.kind },

@@ -4,14 +4,14 @@ import ./money { Rates }
 import ./sheet { Row, Sheet }
 import ./svg { Area, Color, Font }
 import ./variance { Unit }
-import ./wording
+import ./wording { isolated }
 
 // The whole company's result, in a sentence.
 pub fn summary(sheet: Sheet, currency: Str) -> Text {
   bottom_line = sheet.sections[0].rows.last() else panic("a section ends with its bottom line")
   row = bottom_line.rounded
   unit = sheet.unit
-  "{bottom_line.heading.name} is {standing(bottom_line, unit)}: "
+  "{isolated(bottom_line.heading.name)} is {standing(bottom_line, unit)}: "
     + "{wording.change(row.operating, unit)} from operations "
     + "and {wording.change(row.currency, unit)} from currency, in {wording.unit_name(currency, unit)}."
 }
@@ -69,12 +69,13 @@ pub fn legend(left: F64, middle: F64) -> List<Html> {
 fn rate_phrases(rates_used: Map<Text, Rates>, currency: Str) -> List<Text> {
   moves = rates_used.filter_map((code, rates) => {
     if rates.planned == rates.actual { return none }
-    "{code} {rates.planned.text().without_trailing_zeros()} → {rates.actual.text().without_trailing_zeros()}"
+    "{isolated(code)} {rates.planned.text().without_trailing_zeros()} → "
+      + rates.actual.text().without_trailing_zeros()
   })
 
   if moves.is_empty() { return ["Every exchange rate was as planned."] }
   List.filled_by(moves.size, at => {
-    opening = if at == 0 { "Planned → actual rates, in {currency}: " } else { "" }
+    opening = if at == 0 { "Planned → actual rates, in {isolated(currency)}: " } else { "" }
     "{opening}{moves[at]}{if at == moves.size - 1 { "." } else { ";" }}"
   })
 }

@@ -10,7 +10,7 @@ import ./sheet { Row, Section, Sheet }
 import ./svg { Area, Color, Font }
 import ./variance { Effect, Unit }
 import ./waterfall { BridgeRow }
-import ./wording
+import ./wording { isolated }
 
 const table_top = 160.0
 const headings_middle = table_top - 12.0
@@ -130,7 +130,8 @@ fn row_area(layout: Columns, section_top: F64, position: Int) -> Area {
 // The full names and the exact figures.
 fn tooltip(section: Section, row: Row) -> Text {
   exact = row.exact
-  "{section.title}, {row.heading.name}: budget {wording.amount(exact.budget, :exact)}, "
+  "{isolated(section.title)}, {isolated(row.heading.name)}: "
+    + "budget {wording.amount(exact.budget, :exact)}, "
     + "actual {wording.amount(exact.actual, :exact)}, "
     + "operating {wording.change(exact.operating, :exact)}, "
     + "currency {wording.change(exact.currency, :exact)}, "
@@ -177,7 +178,7 @@ fn draw_bridge_row(row: BridgeRow, area: Area, layout: Columns) -> List<Html> {
   }
 
   name = font.shorten(row.name, layout.account.width - font.width(row.code))
-  shapes.push(svg.text(name + row.code, layout.account.left, middle, font))
+  shapes.push(svg.text(isolated(name) + row.code, layout.account.left, middle, font))
 
   colored = Font { ..font, color: row.effect.map(each => Color.of(each)) else font.color }
   (_, span) =

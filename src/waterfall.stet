@@ -5,7 +5,7 @@ import ./bridge { Bridge, Step }
 import ./columns { Figure }
 import ./money { Cents }
 import ./variance { Effect }
-import ./wording
+import ./wording { isolated }
 
 // Each row has one figure, in the column that names it.
 pub data BridgeRow {
@@ -36,7 +36,7 @@ fn end_row(bridge: Bridge, column: Figure, rounded: i128, exact: Cents) -> Bridg
     name: column.heading,
     column,
     figure: wording.amount(rounded, bridge.unit),
-    tooltip: "{bridge.bottom_line.name}: {column.name} {wording.amount(exact, :exact)}",
+    tooltip: "{isolated(bridge.bottom_line.name)}: {column.name} {wording.amount(exact, :exact)}",
   }
 }
 
@@ -62,14 +62,15 @@ fn step_row(bridge: Bridge, step: Step, start: Cents) -> BridgeRow {
 }
 
 fn code_for(bridge: Bridge, account: Account) -> Text {
-  if bridge.shared_names.has(account.name) { " [{account.id}]" } else { "" }
+  if bridge.shared_names.has(account.name) { " [{isolated(account.id)}]" } else { "" }
 }
 
 // The full names and the exact figure.
 fn tooltip(bridge: Bridge, step: Step) -> Text {
-  change = "{wording.change(step.exact, :exact)} to {bridge.bottom_line.name}"
+  change = "{wording.change(step.exact, :exact)} to {isolated(bridge.bottom_line.name)}"
   match step.cause {
-    :driver(division, account) => "{division}, {account.name}{code_for(bridge, account)}: {change}"
+    :driver(division, account) =>
+      "{isolated(division)}, {isolated(account.name)}{code_for(bridge, account)}: {change}"
     :others(_) | :currency => "{step.cause.name()}: {change}"
     :rounding => "Rounding: what makes the printed figures add up"
   }
