@@ -195,6 +195,15 @@ test "two billion is labeled 2B on a page in thousands" with scenarios {
   })
 }
 
+test "axis labels don't run together when one division has the sales and another the costs"
+    with scenarios {
+  with_files(() => {
+    (amounts, differences) =
+      small_page("East,sales,USD,490000,495000\nWest,costs,USD,490000,495000\n").axes()
+    expect amounts.size > 1 and reader.are_spaced(amounts) and reader.are_spaced(differences)
+  })
+}
+
 test "fourteen rates are all in the footnote, inside the page" with scenarios {
   codes = "EUR GBP JPY CAD AUD CHF CNY INR BRL MXN SEK KRW SGD ZAR".words().list()
   var amounts = "", rates = ""

@@ -188,6 +188,16 @@ pub fn Page.axes(self) -> (List<Element>, List<Element>) {
   )
 }
 
+// Whether there's at least a space between each label and the next.
+pub fn are_spaced(labels: [Element]) -> Bool {
+  for at in 1..labels.size {
+    space = Font { size: labels[at].number("font-size") }.width(" ")
+    if labels[at].area().x - labels[at - 1].area().right() < space { return false }
+  }
+
+  true
+}
+
 // Where the grid lines are that cross a row, from left to right.
 pub fn Page.grid_at(self, middle: F64) -> List<F64> {
   @frame.filter_map(each => {
