@@ -49,3 +49,23 @@ test "a label means the amount at its mark, at any size and in any unit" (
     factor *= 10
   }
 }
+
+type Percent = Int where 0 <= it <= 100
+
+// Labels are tightest when the axis reaches about as far each way, and just misses a round amount.
+test "neighboring labels are at least a space apart, on a column of any width" (
+  low: Percent,
+  high: Percent,
+  extra_width: u8,
+  unit: Unit,
+) {
+  var factor: i128 = 1
+  for _ in 0..=20 {
+    for amounts in [[-low * factor, high * factor], [-high * factor, high * factor]] {
+      axis = Axis.of(Scale.covering(amounts, 0.0, 50.0 + F64(extra_width)), unit)
+      expect reader.are_spaced(axis.labels(0.0).map(drawn => Element { source: drawn.text() }))
+    }
+
+    factor *= 10
+  }
+}

@@ -332,6 +332,18 @@ test "a row's parts are level with its name, under their headings, and on the pa
   }
 }
 
+test "every axis label is clear of other text, and a space from its neighbors" (
+  recipe: Recipe,
+  limit: Limit,
+  count: Count,
+  unit: Unit,
+) {
+  page = page_with_bridge(Company.of(recipe), limit, count, unit)
+  for labels in [page.axes().0, page.axes().1] {
+    expect reader.are_spaced(labels) and labels.all(label => page.is_legible(label))
+  }
+}
+
 // Most are as short as a currency's code, and a few are wider than the table.
 fn random_name(edit rng: Rng) -> Text {
   letters = "WMQAIiml0é円".char_list()
