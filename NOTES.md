@@ -20,7 +20,7 @@
    one folded for a subtotal, unless that or a line under it has an own size at least as large.
 7. The same amount has the same length in every division.
 8. No entry is counted twice because of how its division's name is capitalized.
-9. An axis label means the amount at its mark.
+9. An axis label means the amount at its mark, and is at least a space from its neighbors.
 10. Every division's title, and every used rate that moved, can be read in full, without overlapping
     other text or leaving the page. So can a driver's division and its account's code.
 11. The bridge closes. In every unit, its printed budget plus its printed steps is exactly its printed

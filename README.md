@@ -171,9 +171,10 @@ Only tested:
   names.
 - All that's drawn: the figures, colors, flags, percentages, tooltips and summary, and that the bars,
   markers, diamonds and axes are on scales that the divisions share.
-- That an axis label means the amount at its mark, and that each title and each rate that moved is
-  whole, on the page and clear of other text. Text is measured by an estimate of Helvetica's widths,
-  which is checked for bold Latin, Greek and Cyrillic letters. A much wider font could still overlap.
+- That an axis label means the amount at its mark and is at least a space from the next, and that
+  each title and each rate that moved is whole, on the page and clear of other text. Text is measured
+  by an estimate of Helvetica's widths, which is checked for bold Latin, Greek and Cyrillic letters.
+  A wider font could still overlap.
 - That no name, in any script, reorders the figures or words beside it, so each rate reads from
   planned to actual. The tests use an outline of Unicode's rules for this, and not a browser.
 - Choosing the unit, cutting other text to fit, and saving the page all or nothing.

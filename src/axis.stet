@@ -7,7 +7,11 @@ import ./variance { Unit }
 import ./wording
 
 const label_font = Font { size: 10.5, color: :muted }
+
+// Labels get the first gap if a round step allows it, and always the second, which is just over a
+// space.
 const label_gap = 12.0
+const min_label_gap = 3.0
 
 // A label counts in `multiple`s of the page's unit, which keeps it to six digits or fewer.
 // The suffix names what one of those is in the reporting currency, whatever the unit.
@@ -18,7 +22,24 @@ pub fn Axis.of(scale: Scale, unit: Unit) -> Axis {
   var axis = Axis { scale, unit, multiple, suffix }
   widest = label_font.width(axis.label(-scale.largest()))
   axis.ticks = scale.ticks(multiple * unit.in_cents, widest + label_gap)
+  while axis.is_crowded() { axis.ticks = every_other(axis.ticks) }
   axis
+}
+
+fn Axis.is_crowded(self) -> Bool {
+  for at in 1..@ticks.size {
+    (left, right) = (@ticks[at - 1], @ticks[at])
+    halves = (label_font.width(@label(left)) + label_font.width(@label(right))) / 2.0
+    if @scale.length(right - left) < halves + min_label_gap { return true }
+  }
+
+  false
+}
+
+// Zero is always kept.
+fn every_other(ticks: [Cents]) -> List<Cents> {
+  step = ticks[1] - ticks[0]
+  ticks.filter(tick => tick % (2 * step) == 0)
 }
 
 fn abbreviation(largest_figure: i128, unit: Unit) -> (i128, Text) {

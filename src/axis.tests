@@ -12,6 +12,12 @@ test "labels are in the page's unit, and thin out as they get longer" {
   expect labels_of([12_000_00], :exact) == ["0", "5,000", "10,000"]
 }
 
+test "every other label is dropped only if two would be less than a space apart" {
+  expect labels_of([-495_000_00, 495_000_00], :ones) == ["−400,000", "0", "400,000"]
+  expect labels_of([-400_000_00, 400_000_00], :ones)
+    == ["−400,000", "−200,000", "0", "200,000", "400,000"]
+}
+
 test "long labels are abbreviated" {
   expect labels_of([2_000_000_000_00], :exact) == ["0", "1B", "2B"]
   expect labels_of([-12_000_000_00], :ones) == ["−10M", "−5M", "0"]
