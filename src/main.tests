@@ -468,6 +468,22 @@ test "the CSV adds no code to a name that two accounts have" with scenarios {
   })
 }
 
+test "a line with only a space, a tab or commas is skipped in each file" with scenarios {
+  amounts = "East,sales,USD,1000,1040\n \n,,\nEurope,wages,EUR,800,790\n"
+  with_files(() => {
+    write_file("accounts", profit_accounts + "\n \n")
+    write_file("amounts", samples.amounts_header + amounts)
+    write_file("rates", "currency,planned,actual\nEUR,1.1,1.2\n\t\n")
+    expect run_command("{command} --bridge 2 --csv") == printed_csv([
+      "budget,,profit,Profit,120.00",
+      "driver,East,sales,Sales,40.00",
+      "driver,Europe,wages,Wages,11.00",
+      "currency,,,Currency,-79.00",
+      "actual,,profit,Profit,92.00",
+    ])
+  })
+}
+
 // ## The threshold
 
 test "of the drivers that would be named, those below the threshold join the others"
