@@ -24,11 +24,36 @@ test "extra columns change nothing, whatever they hold" (extras: List<Extra>, se
   expect records_in(rows.map(row => row.join(",")).join("\n")) == [(2, ["2", "1"]), (4, ["", "3"])]
 }
 
+const blanks: List<Text> = ["", " ", "\t", "\u{a0}", "\u{3000} ", "\"\"", "\" \""]
+
+test "blank rows change only the line numbers, wherever they are and however many cells they have" (
+  seed: u32,
+) {
+  var rng = random.new(seed), lines = List<Text>(), numbers = List<Int>()
+  for row in ["b,note,a", "1,x,2", "3,,", ""] {
+    for _ in 0..rng.below(3) {
+      lines.push(List.filled_by(1 + rng.below(5), _ => blanks[rng.below(blanks.size)]).join(","))
+    }
+
+    lines.push(row)
+    numbers.push(lines.size)
+  }
+
+  text = lines.join(each("\n", "\r\n"))
+  expect records_in(text) == [(numbers[1], ["2", "1"]), (numbers[2], ["", "3"])]
+}
+
+expect records_in(" \n,,\n") fails Problem {
+  line: none,
+  message: "the first row has to name the columns a,b",
+}
+
 test "a file is refused if it's unclear which cell a column has" {
   (text, line, message) = each(
     ("a,b,a\n1,2,3\n", 1, "two columns have the same name"),
     ("a,b, B\n1,2,3\n", 1, "two columns have the same name"),
     ("a,b,note\n1,2\n", 2, "a row has a different number of cells than the header"),
+    (" \na,b,note\n,\n ,x\n", 4, "a row has a different number of cells than the header"),
     ("a,b,note\n1,000,2,\n", 2, "a row has a different number of cells than the header"),
   )
 
