@@ -71,7 +71,8 @@
 - Accounts, divisions and currencies are matched exactly, apart from spaces of any kind around them.
   Divisions also match if they differ only in capitals (so ß matches SS), in how a space or an accent
   is encoded, or in invisible characters. The first spelling is shown.
-- A row is skipped if all but its extra columns are blank.
+- A blank row is skipped even above the header. A row that has as many cells as the header is also
+  skipped if all but its extra columns are blank.
 - A blank amount is refused, as is a second entry for the same division, account and currency.
 - Amounts can have 3 decimal places and reach about 9 quadrillion. Rates can have 12 and reach about
   9 million. Converted, the entries can come to 10 quintillion in all, ignoring signs. The tree can

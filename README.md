@@ -75,6 +75,7 @@ prints as −49. Currency and Rounding are shown however small they are.
 ## The three files
 
 They're UTF-8 CSV with a header row. Columns can be in any order, and extra ones are ignored.
+A row whose cells are all blank is skipped, however many it has, though it counts in line numbers.
 
 - **Accounts** have `account,name,parent,kind`. One account, the bottom line, has no parent. The
   kind is `income` or `expense`, and a subtotal such as gross profit is `income`. Siblings are drawn

@@ -14,7 +14,7 @@ pub fn each_record(text: Str, columns: [Str], handle: fn(Record) fails Problem) 
   {
     // A `named_reader` would refuse two of the other columns for having the same name.
     var reader = csv.reader(text, ',')
-    _ = reader.next()
+    _ = next_row(edit reader)
     names = reader.row.map(name => unicode.trim(name).lower_ascii())
     positions = columns.map(column => {
       if names.count(name => name == column) > 1 {
@@ -25,20 +25,29 @@ pub fn each_record(text: Str, columns: [Str], handle: fn(Record) fails Problem) 
         else fail Problem { message: "the first row has to name the columns {columns.join(",")}" }
     })
 
-    while reader.next() {
+    while next_row(edit reader) {
       if reader.row.size != names.size {
         fail csv.ParseError { line: reader.line, kind: :wrong_cell_count }
       }
 
       cells = positions.map(at => Text(unicode.trim(reader.row[at])))
 
-      // A spreadsheet exports an empty row as a row of commas.
+      // A row with nothing but a note in an extra column is as good as blank.
       if cells.all(cell => cell.is_empty()) { continue }
       handle(Record { line: reader.line, columns, cells })
     }
   } catch csv.ParseError(e) {
     fail Problem { line: e.line, message: "{e.kind.message()}" }
   }
+}
+
+// Moves to the next row that isn't blank, and returns false if there's none.
+fn next_row(edit reader: csv.Reader) -> Bool {
+  while reader.next() {
+    if reader.row.any(cell => not unicode.trim(cell).is_empty()) { return true }
+  }
+
+  false
 }
 
 pub fn Record.problem(self, message: Str) -> Problem { Problem { line: @line, message } }
