@@ -1,13 +1,7 @@
 # Notes
 
 ## Open questions about the spec
-- **Is a driver named if it reaches `--threshold`, but a larger one doesn't?** Taken as no. In
-  thousands, sales that go from 100,500 to 150,400 (49,900) print as +49, and sales that go from
-  100,400 to 149,600 (49,200) print as +50. At 50000 the threshold alone would name just the second,
-  which breaks rule 12. So both join the others. Naming it means loosening rule 12.
-- **Does "in a given unit" cover all of rule 13?** Taken as yes. The threshold goes by printed figures,
-  so the unit can decide whether a driver is named. Without `--unit`, an actual rate can tip a page
-  into another unit, and so change who's named. With `--unit`, or in a CSV, it can't.
+None.
 
 ## Rules that must always hold
 1. On every row, the operating and currency differences add up exactly to the total difference,
@@ -26,8 +20,8 @@
 11. The bridge closes. In every unit, its printed budget plus its printed steps is exactly its printed
     actual, and both ends are the company's bottom line as the statements print it.
 12. Every driver is counted once, and none that's among the others is larger than one that's named.
-13. No move in an actual exchange rate changes which drivers are named, their order, or their figures
-    in a given unit.
+13. In a given unit, no move in an actual exchange rate changes which drivers are named, their order,
+    or their figures.
 14. No named driver's printed figure is smaller than the threshold.
 15. The threshold never changes the bridge's Budget, Currency or Actual, nor the statements' rows and
     figures.

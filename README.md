@@ -138,6 +138,8 @@ Proved, about counting each amount once, before it's rounded to the page's unit:
 Proved, about fitting the page:
 - The statements never have more rows than their limit, and a bridge never has more than N + 5. That
   the two together keep within `--rows` is only tested.
+- A line explains the largest own size at or under it, so a subtotal never ranks by the sum of
+  smaller differences that cancel out.
 - If there's a row for each statement, they all share one cutoff. An account or subtotal that explains
   more than the cutoff has a row. One that explains less is folded, though it may keep its row if it's
   the only such one among its siblings. That the cutoff is low enough to fill the page is only tested.
@@ -164,8 +166,8 @@ Only tested:
   changing the file's actual rates changes only the bridge's Currency and Actual.
 - The bridge as it's drawn or written: its figures, colors, flags, tooltips and waterfall, that a
   driver's division and code are whole and clear of other text, and the CSV's layout and quoting.
-- That each account with entries has a line before folding, and how much a line explains. Also how
-  ties are broken, which divisions share the last row, and the name and kind of a shared row.
+- That each account with entries has a line before folding. Also how ties are broken, which divisions
+  share the last row, and the name and kind of a shared row.
 - Reading the files and refusing bad ones. That includes booking each row of the file once, with
   its own rates and its account's kind, telling the divisions apart by their names whatever their
   capitals, refusing total rows and negative costs, and giving each account the parent that the file
