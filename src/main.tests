@@ -5,67 +5,106 @@ import ./model
 import ./reader { Page }
 import ./samples
 
-const command = "accounts amounts rates --currency USD"
+const profit_accounts = """
+  account,name,parent,kind
+  profit,Profit,,income
+  sales,Sales,profit,income
+  costs,Costs,profit,expense
+  wages,Wages,costs,expense
+  rent,Rent,costs,expense
+  """
 
-fn with_files(scene: fn()) {
-  amounts = samples.amounts_header + "North,goods,USD,1000,1100\nSouth,rent,EUR,400,380\n"
-  files = [
-    ("accounts", samples.accounts_csv),
-    ("amounts", amounts[..]),
-    ("rates", samples.rates_csv),
-  ]
-  scenarios.run(main, autostart: false, files: files.map(x => (x.0, x.1.bytes)), scene)
+// The text of the three files that the command is run on.
+data Files { accounts: Text, amounts: Text, rates: Text }
+
+// `amounts` and `rates` are rows without their header. A test has only the rates that it gives.
+fn Files.new(amounts: Str, rates: Str = "", accounts: Str = profit_accounts) -> Files {
+  Files {
+    accounts,
+    amounts: samples.amounts_header + amounts,
+    rates: "currency,planned,actual\n{rates}",
+  }
 }
 
+fn Files.of(company: Company) -> Files {
+  Files {
+    accounts: company.accounts_csv(),
+    amounts: company.amounts_csv(),
+    rates: company.rates_csv(),
+  }
+}
+
+fn with_files(files: Files, scene: fn()) {
+  named = [
+    ("accounts", files.accounts.bytes),
+    ("amounts", files.amounts.bytes),
+    ("rates", files.rates.bytes),
+  ]
+
+  scenarios.run(main, autostart: false, files: named, scene)
+}
+
+const command = "accounts amounts rates --currency USD"
+
+fn run_with(options: Str = "") -> CommandResult { run_command("{command} {options}") }
+
+fn printed_page(options: Str = "") -> Page { Page.of(run_with(options).stdout) }
+
+fn saved_page(options: Str = "") -> Page {
+  expect run_with("{options} -o page.svg") == CommandResult {}
+  Page.of(read_file("page.svg") else panic("it was saved"))
+}
+
+const two_entries = Files(
+  "North,goods,USD,1000,1100\nSouth,rent,EUR,400,380\n",
+  rates: "EUR,1.25,1.5\n",
+  accounts: samples.accounts_csv,
+)
+
 test "the page is printed, or else saved" with scenarios {
-  with_files(() => {
-    printed = run_command("{command} --title March")
+  with_files(two_entries, () => {
+    printed = run_with("--title March")
     expect printed.exit_code == 0 and printed.stdout.starts_with("<svg")
     expect [">March<", ">South<", ">−25<", ">+95<", ">+70<", ">+14.0%<"].all(
       part => printed.stdout.contains(part)
     )
-    expect run_command("{command} --title March -o page.svg") == CommandResult {}
+    expect run_with("--title March -o page.svg") == CommandResult {}
     expect read_file("page.svg") == printed.stdout
   })
 }
 
 test "--rows and --unit change the page" with scenarios {
-  with_files(() => {
-    expect run_command(command).stdout.count("<g>") == 11
-    expect run_command("{command} --rows 3").stdout.count("<g>") == 3
-    expect run_command("{command} --unit exact").stdout.contains(">1,100.00<")
+  with_files(two_entries, () => {
+    expect run_with().stdout.count("<g>") == 11
+    expect run_with("--rows 3").stdout.count("<g>") == 3
+    expect run_with("--unit exact").stdout.contains(">1,100.00<")
   })
 }
 
 test "spaces around the reporting currency are ignored" with scenarios {
-  with_files(() => {
-    expect run_command("accounts amounts rates -c ' USD '") == run_command(command)
+  with_files(two_entries, () => {
+    expect run_command("accounts amounts rates -c ' USD '") == run_with()
   })
 }
 
-// The last row of this name, on the page that these amounts make.
-fn row_named(name: Str, amounts: Str) -> reader.Row {
-  write_file("amounts", samples.amounts_header + amounts)
-  page = Page.of(run_command("{command} --unit exact").stdout)
+fn row_named(page: Page, name: Str) -> reader.Row {
   page.rows.last_where(row => row.account() == name) else panic("it has a row")
 }
 
 // At 1.25 dollars to the euro, none of the budgets in these two tests comes to a whole cent.
 test "a budget that breaks even in another currency has no percentage" with scenarios {
-  with_files(() => {
-    profit =
-      row_named("Profit", "A,goods,EUR,900.02,950\nA,wages,EUR,450.01,450\nA,rent,EUR,450.01,450\n")
+  amounts = "A,goods,EUR,900.02,950\nA,wages,EUR,450.01,450\nA,rent,EUR,450.01,450\n"
+  with_files(Files(amounts, rates: "EUR,1.25,1.5\n", accounts: samples.accounts_csv), () => {
+    profit = row_named(printed_page("--unit exact"), "Profit")
     expect (profit.figures[0].words(), profit.percent.words()) == ("0.00", "n/m")
   })
 }
 
 test "costs that rose in all are never shown as a saving" with scenarios {
-  with_files(() => {
-    costs = row_named(
-      "Costs",
-      "A,wages,EUR,9.02,9.01\nA,rent,EUR,9.02,9.01\nA,power,EUR,9.02,9.01\nA,travel,EUR,9,9.04\n",
-    )
-    expect costs.figures[2].words() == "+0.01"
+  amounts =
+    "A,wages,EUR,9.02,9.01\nA,rent,EUR,9.02,9.01\nA,power,EUR,9.02,9.01\nA,travel,EUR,9,9.04\n"
+  with_files(Files(amounts, rates: "EUR,1.25,1.5\n", accounts: samples.accounts_csv), () => {
+    expect row_named(printed_page("--unit exact"), "Costs").figures[2].words() == "+0.01"
   })
 }
 
@@ -80,50 +119,27 @@ test "the command prints the page that its files and options ask for" (
   rates = ledger.parse_rates(company.rates_csv(), "USD")
   used = Map.of(company.entries, entry => (entry.currency.code, rates[entry.currency.code]))
   expected = page.draw(sheet, Caption { title: "May", currency: "USD", rates: used })
-  with_files(() => {
-    write_file("accounts", company.accounts_csv())
-    write_file("amounts", company.amounts_csv())
-    write_file("rates", company.rates_csv())
+  with_files(Files.of(company), () => {
     unit_option = unit.map(chosen => "--unit {chosen}") else ""
-    expect run_command("{command} --title May --rows {limit.rows()} {unit_option}")
+    expect run_with("--title May --rows {limit.rows()} {unit_option}")
       == CommandResult { stdout: expected }
   })
 }
 
 test "a mistake in a file is reported with its line, and nothing is saved" with scenarios {
-  with_files(() => {
-    write_file("rates", "currency,planned,actual\n")
-    expect run_command("{command} -o page.svg") == CommandResult {
-      exit_code: 1,
-      stderr: "variance: amounts, line 3: there's no exchange rate for 'EUR'\n",
-    }
+  (amounts, message) = each(
+    (
+      "North,sales,USD,1000,1100\nSouth,rent,EUR,400,380\n",
+      "amounts, line 3: there's no exchange rate for 'EUR'",
+    ),
+    ("", "amounts: there are no amounts"),
+  )
 
-    write_file("amounts", samples.amounts_header)
-    expect run_command("{command} -o page.svg")
-      == CommandResult { exit_code: 1, stderr: "variance: amounts: there are no amounts\n" }
+  with_files(Files(amounts), () => {
+    expect run_with("-o page.svg")
+      == CommandResult { exit_code: 1, stderr: "variance: {message}\n" }
     expect read_file("page.svg") is none
   })
-}
-
-// Draws a company that has only sales and costs, and saves it as page.svg.
-fn save_small_page(amounts: Str, rates: Str = "EUR,1.08,1.16\n") -> CommandResult {
-  write_file(
-    "accounts",
-    """
-      account,name,parent,kind
-      profit,Profit,,income
-      sales,Sales,profit,income
-      costs,Costs,profit,expense
-      """,
-  )
-  write_file("amounts", samples.amounts_header + amounts)
-  write_file("rates", "currency,planned,actual\n{rates}")
-  run_command("{command} -o page.svg")
-}
-
-fn small_page(amounts: Str, rates: Str = "EUR,1.08,1.16\n") -> Page {
-  expect save_small_page(amounts, rates) == CommandResult {}
-  Page.of(read_file("page.svg") else panic("it was saved"))
 }
 
 // Each statement's title, and its budgeted and actual profit.
@@ -140,14 +156,14 @@ test "an export's total rows are refused at their first line" with scenarios {
       "line 4: 'Total'",
     ),
     (
-      "GRAND TOTAL,sales,USD,100,110\nGRAND TOTAL,costs,USD,80,85\n"
-        + "East,sales,USD,100,110\nEast,costs,USD,80,85\n",
+      "GRAND TOTAL,sales,USD,100,110\nGRAND TOTAL,wages,USD,80,85\n"
+        + "East,sales,USD,100,110\nEast,wages,USD,80,85\n",
       "line 2: 'GRAND TOTAL'",
     ),
   )
 
-  with_files(() => {
-    expect save_small_page(amounts) == CommandResult {
+  with_files(Files(amounts), () => {
+    expect run_with("-o page.svg") == CommandResult {
       exit_code: 1,
       stderr: "variance: amounts, {place} is an export's name for the whole company, "
         + "which is added up from the divisions\n",
@@ -158,15 +174,15 @@ test "an export's total rows are refused at their first line" with scenarios {
 }
 
 test "total rows are drawn if there are no others" with scenarios {
-  with_files(() => {
-    expect profits_on(small_page("Total,sales,USD,300,310\n")) == [("Total", 300, 310)]
+  with_files(Files("Total,sales,USD,300,310\n"), () => {
+    expect profits_on(saved_page()) == [("Total", 300, 310)]
   })
 }
 
 test "an entry that's repeated in other capitals is refused" with scenarios {
-  with_files(() => {
-    amounts = "Europe,sales,EUR,100,110\nEurope,costs,EUR,80,85\nEUROPE,sales,EUR,100,110\n"
-    expect save_small_page(amounts) == CommandResult {
+  amounts = "Europe,sales,EUR,100,110\nEurope,wages,EUR,80,85\nEUROPE,sales,EUR,100,110\n"
+  with_files(Files(amounts, rates: "EUR,1.08,1.16\n"), () => {
+    expect run_with("-o page.svg") == CommandResult {
       exit_code: 1,
       stderr: "variance: amounts, line 4: line 2 already has this division, account and currency\n",
     }
@@ -174,20 +190,18 @@ test "an entry that's repeated in other capitals is refused" with scenarios {
 }
 
 test "names that differ only in capitals are one division, as first spelled" with scenarios {
-  with_files(() => {
-    drawn = small_page(
-      "Île-de-France,sales,USD,100,110\nTotal Care,sales,USD,40,50\nîle-de-france,costs,USD,80,85\n"
-    )
-
-    expect profits_on(drawn)
+  amounts =
+    "Île-de-France,sales,USD,100,110\nTotal Care,sales,USD,40,50\nîle-de-france,wages,USD,80,85\n"
+  with_files(Files(amounts), () => {
+    expect profits_on(saved_page())
       == [("All divisions", 60, 75), ("Île-de-France", 20, 25), ("Total Care", 40, 50)]
   })
 }
 
 test "two billion is labeled 2B on a page in thousands" with scenarios {
-  with_files(() => {
-    drawn =
-      small_page("North,sales,USD,2400000000,2500000000\nNorth,costs,USD,2000000000,2050000000\n")
+  files = Files("North,sales,USD,2400000000,2500000000\nNorth,wages,USD,2000000000,2050000000\n")
+  with_files(files, () => {
+    drawn = saved_page()
     (amounts, differences) = drawn.axes()
     expect drawn.summary().ends_with("in USD thousands.")
     expect amounts.map(label => label.words()) == ["0", "1B", "2B"]
@@ -197,9 +211,8 @@ test "two billion is labeled 2B on a page in thousands" with scenarios {
 
 test "axis labels don't run together when one division has the sales and another the costs"
     with scenarios {
-  with_files(() => {
-    (amounts, differences) =
-      small_page("East,sales,USD,490000,495000\nWest,costs,USD,490000,495000\n").axes()
+  with_files(Files("East,sales,USD,490000,495000\nWest,wages,USD,490000,495000\n"), () => {
+    (amounts, differences) = saved_page().axes()
     expect amounts.size > 1 and reader.are_spaced(amounts) and reader.are_spaced(differences)
   })
 }
@@ -212,8 +225,8 @@ test "fourteen rates are all in the footnote, inside the page" with scenarios {
     rates.add("{code},0.{7410 + 13 * at},0.{7125 + 17 * at}\n")
   }
 
-  with_files(() => {
-    drawn = small_page(amounts, rates)
+  with_files(Files(amounts, rates), () => {
+    drawn = saved_page()
     expect drawn.rate_lines().map(line => line.words()).join(" ")
       == "Planned → actual rates, in USD: EUR 0.741 → 0.7125; GBP 0.7423 → 0.7142; "
         + "JPY 0.7436 → 0.7159; CAD 0.7449 → 0.7176; AUD 0.7462 → 0.7193; CHF 0.7475 → 0.721; "
@@ -225,8 +238,8 @@ test "fourteen rates are all in the footnote, inside the page" with scenarios {
 
 test "long titles are shown in full, clear of the account names" with scenarios {
   names = ["UK", "Ireland"].map(place => "Meridian Scientific Instruments Holdings ({place}) Ltd")
-  with_files(() => {
-    drawn = small_page("{names[0]},sales,USD,100,110\n{names[1]},sales,USD,80,85\n")
+  with_files(Files("{names[0]},sales,USD,100,110\n{names[1]},sales,USD,80,85\n"), () => {
+    drawn = saved_page()
     titles = drawn.texts().filter(each => each.words().starts_with("Meridian"))
     expect titles.map(title => title.words()) == names
     expect titles.all(title => drawn.is_legible(title))
@@ -254,14 +267,14 @@ test "a wrong command line is refused" with scenarios {
     ("accounts amounts rates -c USD -o ./amounts", "--out is one of the inputs"),
   )
 
-  with_files(() => {
+  with_files(two_entries, () => {
     result = run_command(arguments)
     expect result.exit_code == 2 and result.stdout == "" and result.stderr.contains(message)
   })
 }
 
 test "whatever fails, the saved page is the old one or the new one" with scenarios {
-  with_files(() => {
+  with_files(two_entries, () => {
     write_file("page.svg", "last month")
     check_all_or_nothing("{command} --rows 3 -o page.svg")
   })
@@ -269,41 +282,26 @@ test "whatever fails, the saved page is the old one or the new one" with scenari
 
 // ## The bridge
 
-const profit_accounts = """
-  account,name,parent,kind
-  profit,Profit,,income
-  sales,Sales,profit,income
-  costs,Costs,profit,expense
-  wages,Wages,costs,expense
-  rent,Rent,costs,expense
+const three_divisions = Files(
   """
-
-const three_divisions = """
-  East,sales,USD,1000,1040
-  East,wages,USD,400,470
-  East,rent,USD,100,100
-  Europe,sales,EUR,2000,1900
-  Europe,wages,EUR,800,790
-  Europe,rent,EUR,200,205
-  Japan,sales,JPY,500000,500000
-  """
-
-fn run_on(accounts: Str, amounts: Str, options: Str) -> CommandResult {
-  write_file("accounts", accounts)
-  write_file("amounts", samples.amounts_header + amounts)
-  write_file("rates", "currency,planned,actual\nEUR,1.10,1.20\nJPY,0.007,0.006\n")
-  run_command("{command} {options}")
-}
+    East,sales,USD,1000,1040
+    East,wages,USD,400,470
+    East,rent,USD,100,100
+    Europe,sales,EUR,2000,1900
+    Europe,wages,EUR,800,790
+    Europe,rent,EUR,200,205
+    Japan,sales,JPY,500000,500000
+    """,
+  rates: "EUR,1.10,1.20\nJPY,0.007,0.006\n",
+)
 
 fn bridge_lines(drawn: Page) -> List<Text> {
   drawn.bridge.map(row => row.texts.map(text => text.words()).join(" "))
 }
 
 test "a bridge of two drivers leaves four of eleven rows for the statements" with scenarios {
-  with_files(() => {
-    expect run_on(profit_accounts, three_divisions, "--bridge 2 --rows 11 -o page.svg")
-      == CommandResult {}
-    drawn = Page.of(read_file("page.svg") else panic("it was saved"))
+  with_files(three_divisions, () => {
+    drawn = saved_page("--bridge 2 --rows 11")
     expect bridge_lines(drawn) == [
       "Budget 5,100",
       "Europe Sales −110 U",
@@ -334,17 +332,12 @@ test "under a bridge, the statements fold and choose the unit as they would in t
   count: Count,
 ) with scenarios {
   company = Company.of(recipe)
-  with_files(() => {
-    write_file("accounts", company.accounts_csv())
-    write_file("amounts", company.amounts_csv())
-    write_file("rates", company.rates_csv())
+  with_files(Files.of(company), () => {
     rows = limit.rows() + count + 5
-    bridged = Page.of(run_command("{command} --bridge {count} --rows {rows}").stdout)
-    [with_bridge, without] = [
-      bridged,
-      Page.of(run_command("{command} --rows {limit.rows()}").stdout),
-    ].map(each => each.rows.map(row => (row.tooltip, row.figures.map(figure => figure.words()))))
-      else panic("two")
+    bridged = printed_page("--bridge {count} --rows {rows}")
+    [with_bridge, without] = [bridged, printed_page("--rows {limit.rows()}")].map(
+      each => each.rows.map(row => (row.tooltip, row.figures.map(figure => figure.words())))
+    ) else panic("two")
 
     expect with_bridge == without and bridged.bridge.size <= count + 5
     bottom_line = bridged.rows.first_where(row => row.account() == company.accounts[0].name)
@@ -357,8 +350,8 @@ test "a long code widens the page, even if the namesake is a subtotal or is unus
   code = "6400-".repeat(40)
   namesake = each("all,Travel,profit,expense\n", "all,All,profit,expense\nx,Travel,all,expense\n")
   chart = "account,name,parent,kind\nprofit,,,income\n{namesake}{code},Travel,all,expense\n"
-  with_files(() => {
-    drawn = Page.of(run_on(chart, "East,{code},USD,1,2\n", "--bridge 1").stdout)
+  with_files(Files("East,{code},USD,1,2\n", accounts: chart), () => {
+    drawn = printed_page("--bridge 1")
     label = drawn.bridge[1].name
     expect label.words() == "Travel [{code}]" and drawn.is_legible(label)
     expect label.area().right() < drawn.bridge[0].figure.area().x
@@ -379,9 +372,9 @@ test "--csv prints or saves the bridge, in cents" with scenarios {
     "actual,,profit,Profit,4556.00",
   ])
 
-  with_files(() => {
-    expect run_on(profit_accounts, three_divisions, "--bridge 2 --csv") == expected
-    expect run_command("{command} --bridge 2 --csv -o bridge.csv") == CommandResult {}
+  with_files(three_divisions, () => {
+    expect run_with("--bridge 2 --csv") == expected
+    expect run_with("--bridge 2 --csv -o bridge.csv") == CommandResult {}
     expect read_file("bridge.csv") == expected.stdout
   })
 }
@@ -395,8 +388,8 @@ test "in thousands, the CSV has a step for rounding" with scenarios {
     West,rent,USD,1000,1200
     """
 
-  with_files(() => {
-    expect run_on(profit_accounts, amounts, "--bridge 3 --csv --unit thousands") == printed_csv([
+  with_files(Files(amounts), () => {
+    expect run_with("--bridge 3 --csv --unit thousands") == printed_csv([
       "budget,,profit,Profit,9",
       "driver,East,sales,Sales,3",
       "driver,East,wages,Wages,1",
@@ -421,8 +414,8 @@ test "the CSV settles ties, names a single leftover, and quotes names" with scen
     East,rent,EUR,20,10
     """
 
-  with_files(() => {
-    expect run_on(chart, amounts, "--bridge 2 --csv") == printed_csv([
+  with_files(Files(amounts, rates: "EUR,1.10,1.20\n", accounts: chart), () => {
+    expect run_with("--bridge 2 --csv") == printed_csv([
       "budget,,profit,profit,198.00",
       `driver,"West, Inc",rent,"Rent, ""net""",-30.00`,
       `driver,"West, Inc",sales,Sales,30.00`,
@@ -437,8 +430,8 @@ test "an overspend is a positive step if the bottom line is an expense" with sce
   chart = "account,name,parent,kind\ncost,Net cost,,expense\n"
     + "wages,Wages,cost,expense\ngrants,Grants,cost,income\n"
   amounts = "Lab,wages,EUR,1000,1050.50\nLab,grants,USD,300,380\n"
-  with_files(() => {
-    expect run_on(chart, amounts, "--bridge 5 --csv") == printed_csv([
+  with_files(Files(amounts, rates: "EUR,1.10,1.20\n", accounts: chart), () => {
+    expect run_with("--bridge 5 --csv") == printed_csv([
       "budget,,cost,Net cost,800.00",
       "driver,Lab,grants,Grants,-80.00",
       "driver,Lab,wages,Wages,55.55",
@@ -450,31 +443,31 @@ test "an overspend is a positive step if the bottom line is an expense" with sce
 
 test "a bridge may have no drivers, and --csv ignores --rows" with scenarios {
   amounts = "Japan,sales,JPY,500000,500000\nJapan,wages,JPY,450000,450000\n"
-  with_files(() => {
-    expect run_on(profit_accounts, amounts, "--bridge 3 --csv --unit ones --rows 3")
-      == printed_csv([
-        "budget,,profit,Profit,350",
-        "currency,,,Currency,-50",
-        "actual,,profit,Profit,300",
-      ])
+  with_files(Files(amounts, rates: "JPY,0.007,0.006\n"), () => {
+    expect run_with("--bridge 3 --csv --unit ones --rows 3") == printed_csv([
+      "budget,,profit,Profit,350",
+      "currency,,,Currency,-50",
+      "actual,,profit,Profit,300",
+    ])
   })
 }
 
 test "the CSV adds no code to a name that two accounts have" with scenarios {
   chart = profit_accounts + "\nlease,Rent,costs,expense\n"
-  with_files(() => {
-    expect run_on(chart, "East,lease,USD,1,3\n", "--bridge 1 --csv").stdout
-      .contains("\ndriver,East,lease,Rent,-2.00\n")
+  with_files(Files("East,lease,USD,1,3\n", accounts: chart), () => {
+    expect run_with("--bridge 1 --csv").stdout.contains("\ndriver,East,lease,Rent,-2.00\n")
   })
 }
 
 test "a line with only a space, a tab or commas is skipped in each file" with scenarios {
-  amounts = "East,sales,USD,1000,1040\n \n,,\nEurope,wages,EUR,800,790\n"
-  with_files(() => {
-    write_file("accounts", profit_accounts + "\n \n")
-    write_file("amounts", samples.amounts_header + amounts)
-    write_file("rates", "currency,planned,actual\nEUR,1.1,1.2\n\t\n")
-    expect run_command("{command} --bridge 2 --csv") == printed_csv([
+  files = Files(
+    "East,sales,USD,1000,1040\n \n,,\nEurope,wages,EUR,800,790\n",
+    rates: "EUR,1.1,1.2\n\t\n",
+    accounts: profit_accounts + "\n \n",
+  )
+
+  with_files(files, () => {
+    expect run_with("--bridge 2 --csv") == printed_csv([
       "budget,,profit,Profit,120.00",
       "driver,East,sales,Sales,40.00",
       "driver,Europe,wages,Wages,11.00",
@@ -503,8 +496,8 @@ test "of the drivers that would be named, those below the threshold join the oth
     ("--bridge 3 --threshold 110.01", "others,,,5 others,-134.50"),
   )
 
-  with_files(() => {
-    expect run_on(profit_accounts, three_divisions, "{options} --csv") == printed_csv([
+  with_files(three_divisions, () => {
+    expect run_with("{options} --csv") == printed_csv([
       "budget,,profit,Profit,5100.00",
       steps,
       "currency,,,Currency,-409.50",
@@ -522,25 +515,22 @@ test "in thousands, a threshold of 50000 keeps a driver that prints as 50" with 
     Europe,wages,EUR,200000,200300
     """
 
-  with_files(() => {
-    expect run_on(profit_accounts, amounts, "--bridge 5 --threshold 50000 --csv --unit thousands")
-      == printed_csv([
-        "budget,,profit,Profit,730",
-        "driver,East,sales,Sales,120",
-        "driver,East,wages,Wages,-50",
-        "others,,,3 others,-44",
-        "currency,,,Currency,29",
-        "rounding,,,Rounding,1",
-        "actual,,profit,Profit,786",
-      ])
+  with_files(Files(amounts, rates: "EUR,1.10,1.20\n"), () => {
+    expect run_with("--bridge 5 --threshold 50000 --csv --unit thousands") == printed_csv([
+      "budget,,profit,Profit,730",
+      "driver,East,sales,Sales,120",
+      "driver,East,wages,Wages,-50",
+      "others,,,3 others,-44",
+      "currency,,,Currency,29",
+      "rounding,,,Rounding,1",
+      "actual,,profit,Profit,786",
+    ])
   })
 }
 
 test "a bridge that the threshold shortens still reserves its rows" with scenarios {
-  options = "--bridge 5 --threshold 40.01 --rows 14 -o page.svg"
-  with_files(() => {
-    expect run_on(profit_accounts, three_divisions, options) == CommandResult {}
-    drawn = Page.of(read_file("page.svg") else panic("it was saved"))
+  with_files(three_divisions, () => {
+    drawn = saved_page("--bridge 5 --threshold 40.01 --rows 14")
     expect bridge_lines(drawn) == [
       "Budget 5,100",
       "Europe Sales −110 U",
@@ -558,8 +548,8 @@ test "a bridge that the threshold shortens still reserves its rows" with scenari
 test "the threshold goes by the unit that the page chose" with scenarios {
   (currency, line) = each(("USD", "1 other −49,600 U"), ("EUR", "East Rent −50 U"))
   amounts = "East,sales,{currency},9000000,9000000\nEast,rent,USD,0,49600\n"
-  with_files(() => {
-    drawn = Page.of(run_on(profit_accounts, amounts, "--bridge 1 --threshold 50000").stdout)
+  with_files(Files(amounts, rates: "EUR,1.10,1.20\n"), () => {
+    drawn = printed_page("--bridge 1 --threshold 50000")
     expect bridge_lines(drawn)[1] == line
   })
 }
@@ -574,17 +564,14 @@ test "a threshold names no smaller driver, and leaves the ends, Currency and the
   company = Company.of(recipe)
   threshold = model.threshold_at(company, pick, unit.in_cents) else panic("one was picked")
   options = "--bridge {count} --rows {limit.rows() + count + 5} --unit {unit}"
-  with_files(() => {
-    write_file("accounts", company.accounts_csv())
-    write_file("amounts", company.amounts_csv())
-    write_file("rates", company.rates_csv())
-    drawn = Page.of(run_command("{command} {options} --threshold {threshold.amount}").stdout)
+  with_files(Files.of(company), () => {
+    drawn = printed_page("{options} --threshold {threshold.amount}")
     for row in drawn.bridge {
       if row.division is none { continue }
       expect i128(row.figure.figure().abs()) * unit.in_cents * 10 >= threshold.amount.units
     }
 
-    [with_threshold, without] = [drawn, Page.of(run_command("{command} {options}").stdout)].map(
+    [with_threshold, without] = [drawn, printed_page(options)].map(
       each => (
         bridge_lines(each).filter(line => line.cut(' ').0 is "Budget" | "Currency" | "Actual"),
         each.rows.map(row => (row.tooltip, row.figures.map(figure => figure.words()))),
@@ -598,8 +585,8 @@ test "a threshold names no smaller driver, and leaves the ends, Currency and the
 // ## Folding
 
 // Each row's division, name and total difference.
-fn totals_on(result: CommandResult) -> List<Text> {
-  Page.of(result.stdout).rows.map(row => {
+fn totals_on(page: Page) -> List<Text> {
+  page.rows.map(row => {
     "{row.division()}: {row.name.words()} {row.figures[4].words()}"
   })
 }
@@ -615,8 +602,8 @@ test "the account that's all of the miss has a row, and costs that cancel out do
     East,tax,USD,100,100
     """
 
-  with_files(() => {
-    expect totals_on(run_on(taxed_accounts, amounts, "--rows 3"))
+  with_files(Files(amounts, accounts: taxed_accounts), () => {
+    expect totals_on(printed_page("--rows 3"))
       == ["East: Sales −900", "East: 2 others: Costs, Tax 0", "East: Profit −900"]
   })
 }
@@ -630,8 +617,8 @@ test "the division that's all of the miss has a row, and one that's on budget do
     North,tax,USD,100,100
     """
 
-  with_files(() => {
-    expect totals_on(run_on(taxed_accounts, amounts, "--rows 3"))
+  with_files(Files(amounts, accounts: taxed_accounts), () => {
+    expect totals_on(printed_page("--rows 3"))
       == ["All divisions: Profit −900", "East: Profit −900", "2 other divisions: Profit 0"]
   })
 }
@@ -657,10 +644,10 @@ test "a lawsuit has a row among a thousand smaller differences that cancel out" 
 
   chart.add("bank,Bank fees,costs,expense\nlaw,Lawsuit,costs,expense\n")
   amounts.add("North,law,USD,0,15000\n")
-  with_files(() => {
-    result = run_on(chart, amounts, "")
-    expect Page.of(result.stdout).summary().ends_with("in USD thousands.")
-    expect totals_on(result).filter(row => row.contains(": Lawsuit"))
+  with_files(Files(amounts, accounts: chart), () => {
+    drawn = printed_page()
+    expect drawn.summary().ends_with("in USD thousands.")
+    expect totals_on(drawn).filter(row => row.contains(": Lawsuit"))
       == ["All divisions: Lawsuit +15", "North: Lawsuit +15"]
   })
 }
@@ -671,8 +658,8 @@ test "costs that were exported as negative numbers are refused, and nothing is s
     with scenarios {
   amounts = "East,sales,USD,1000,1000\nEast,wages,USD,-400,-470\nEast,rent,USD,0,10\n"
   options = each("-o page.svg", "--bridge 2 --csv")
-  with_files(() => {
-    expect run_on(profit_accounts, amounts, options) == CommandResult {
+  with_files(Files(amounts), () => {
+    expect run_with(options) == CommandResult {
       exit_code: 1,
       stderr: "variance: amounts: the costs add up to less than zero, in both the budget and the "
         + "actual column, so write costs as positive numbers\n",
@@ -685,8 +672,8 @@ test "costs that were exported as negative numbers are refused, and nothing is s
 // The budgets come to less than zero only before the yen are converted.
 test "negative costs are taken if the budgets still come to more than zero" with scenarios {
   amounts = "East,sales,USD,1000,1000\nEast,wages,USD,400,-470\nJapan,rent,JPY,-5000,-4000\n"
-  with_files(() => {
-    expect run_on(profit_accounts, amounts, "--bridge 2 --csv") == printed_csv([
+  with_files(Files(amounts, rates: "JPY,0.007,0.006\n"), () => {
+    expect run_with("--bridge 2 --csv") == printed_csv([
       "budget,,profit,Profit,635.00",
       "driver,East,wages,Wages,870.00",
       "driver,Japan,rent,Rent,-7.00",
@@ -706,8 +693,8 @@ test "a rate reads from planned to actual after a currency in Arabic or Hebrew" 
   amounts =
     "Dubai,sales,{dirham},1000,1000\nHaifa,sales,{shekel},1000,1000\nParis,sales,EUR,100,100\n"
   rates = "{dirham},0.25,0.28\n{shekel},0.31,0.27\nEUR,1.1,1.2\n"
-  with_files(() => {
-    [line] = small_page(amounts, rates).rate_lines() else panic("one line")
+  with_files(Files(amounts, rates), () => {
+    [line] = saved_page().rate_lines() else panic("one line")
     expect reader.visible(line.words())
       == "Planned → actual rates, in USD: {dirham} 0.25 → 0.28; {shekel} 0.31 → 0.27; EUR 1.1 → 1.2."
     expect reader.reordered_in(line.words()) == [dirham, shekel]
@@ -718,13 +705,12 @@ test "a driver's name and code don't reorder each other, and are unchanged in th
     with scenarios {
   chart = "account,name,parent,kind\nprofit,,,income\n"
     + "{shekel},{dirham},profit,expense\n6400,{dirham},profit,expense\n"
-  with_files(() => {
-    drawn =
-      Page.of(run_on(chart, "{shekel},{shekel},USD,1,4\nA,6400,USD,1,3\n", "--bridge 2").stdout)
+  with_files(Files("{shekel},{shekel},USD,1,4\nA,6400,USD,1,3\n", accounts: chart), () => {
+    drawn = printed_page("--bridge 2")
     expect drawn.bridge[1..3].map(row => reader.reordered_in(row.name.words()))
       == [[dirham, shekel], [dirham]]
     expect reader.reordered_in(drawn.bridge[1].tooltip) == [shekel, dirham, shekel]
-    expect run_command("{command} --bridge 2 --csv").stdout
+    expect run_with("--bridge 2 --csv").stdout
       .contains("\ndriver,{shekel},{shekel},{dirham},-3.00\n")
   })
 }
