@@ -55,6 +55,12 @@ fn saved_page(options: Str = "") -> Page {
   Page.of(read_file("page.svg") else panic("it was saved"))
 }
 
+fn printed_csv(lines: [Str]) -> CommandResult {
+  CommandResult { stdout: "step,division,account,name,amount\n{lines.join("\n")}\n" }
+}
+
+// ## The command line
+
 const two_entries = Files(
   "North,goods,USD,1000,1100\nSouth,rent,EUR,400,380\n",
   rates: "EUR,1.25,1.5\n",
@@ -87,27 +93,6 @@ test "spaces around the reporting currency are ignored" with scenarios {
   })
 }
 
-fn row_named(page: Page, name: Str) -> reader.Row {
-  page.rows.last_where(row => row.account() == name) else panic("it has a row")
-}
-
-// At 1.25 dollars to the euro, none of the budgets in these two tests comes to a whole cent.
-test "a budget that breaks even in another currency has no percentage" with scenarios {
-  amounts = "A,goods,EUR,900.02,950\nA,wages,EUR,450.01,450\nA,rent,EUR,450.01,450\n"
-  with_files(Files(amounts, rates: "EUR,1.25,1.5\n", accounts: samples.accounts_csv), () => {
-    profit = row_named(printed_page("--unit exact"), "Profit")
-    expect (profit.figures[0].words(), profit.percent.words()) == ("0.00", "n/m")
-  })
-}
-
-test "costs that rose in all are never shown as a saving" with scenarios {
-  amounts =
-    "A,wages,EUR,9.02,9.01\nA,rent,EUR,9.02,9.01\nA,power,EUR,9.02,9.01\nA,travel,EUR,9,9.04\n"
-  with_files(Files(amounts, rates: "EUR,1.25,1.5\n", accounts: samples.accounts_csv), () => {
-    expect row_named(printed_page("--unit exact"), "Costs").figures[2].words() == "+0.01"
-  })
-}
-
 // page.tests checks these pages against the model, without going through the command.
 test "the command prints the page that its files and options ask for" (
   recipe: Recipe,
@@ -126,6 +111,42 @@ test "the command prints the page that its files and options ask for" (
   })
 }
 
+test "a wrong command line is refused" with scenarios {
+  (arguments, message) = each(
+    ("accounts amounts rates", "--currency is needed"),
+    ("accounts amounts lost -c USD", "no such file or folder"),
+    ("accounts amounts rates -c USD --rows 2", "--rows"),
+    ("accounts amounts rates -c USD --bridge 0", "--bridge"),
+    ("accounts amounts rates -c USD --bridge 1.5", "--bridge"),
+    ("accounts amounts rates -c USD --bridge 2 --rows 9", "--rows"),
+    ("accounts amounts rates -c USD --bridge 53", "--rows"),
+    ("accounts amounts rates -c USD --bridge 9223372036854775807 --rows 3", "--rows"),
+    ("accounts amounts rates -c USD --csv", "--bridge"),
+    ("accounts amounts rates -c USD --bridge 2 --threshold 0", "--threshold"),
+    ("accounts amounts rates -c USD --bridge 2 --threshold -40 --csv", "--threshold"),
+    ("accounts amounts rates -c USD --bridge 2 --threshold 50,000", "--threshold"),
+    ("accounts amounts rates -c USD --bridge 2 --threshold 0.0001", "--threshold"),
+    ("accounts amounts rates -c USD --threshold 40", "--bridge"),
+    ("accounts amounts rates -c USD --bridge 5 --threshold 9999 --rows 12", "--rows"),
+    ("accounts amounts rates -c USD --bridge 2 --csv --rows 2", "--rows"),
+    ("accounts amounts rates -c USD -o ./amounts", "--out is one of the inputs"),
+  )
+
+  with_files(two_entries, () => {
+    result = run_command(arguments)
+    expect result.exit_code == 2 and result.stdout == "" and result.stderr.contains(message)
+  })
+}
+
+test "whatever fails, the saved page is the old one or the new one" with scenarios {
+  with_files(two_entries, () => {
+    write_file("page.svg", "last month")
+    check_all_or_nothing("{command} --rows 3 -o page.svg")
+  })
+}
+
+// ## Reading the files
+
 test "a mistake in a file is reported with its line, and nothing is saved" with scenarios {
   (amounts, message) = each(
     (
@@ -139,6 +160,24 @@ test "a mistake in a file is reported with its line, and nothing is saved" with 
     expect run_with("-o page.svg")
       == CommandResult { exit_code: 1, stderr: "variance: {message}\n" }
     expect read_file("page.svg") is none
+  })
+}
+
+test "a line with only a space, a tab or commas is skipped in each file" with scenarios {
+  files = Files(
+    "East,sales,USD,1000,1040\n \n,,\nEurope,wages,EUR,800,790\n",
+    rates: "EUR,1.1,1.2\n\t\n",
+    accounts: profit_accounts + "\n \n",
+  )
+
+  with_files(files, () => {
+    expect run_with("--bridge 2 --csv") == printed_csv([
+      "budget,,profit,Profit,120.00",
+      "driver,East,sales,Sales,40.00",
+      "driver,Europe,wages,Wages,11.00",
+      "currency,,,Currency,-79.00",
+      "actual,,profit,Profit,92.00",
+    ])
   })
 }
 
@@ -198,6 +237,130 @@ test "names that differ only in capitals are one division, as first spelled" wit
   })
 }
 
+test "costs that were exported as negative numbers are refused, and nothing is saved"
+    with scenarios {
+  amounts = "East,sales,USD,1000,1000\nEast,wages,USD,-400,-470\nEast,rent,USD,0,10\n"
+  options = each("-o page.svg", "--bridge 2 --csv")
+  with_files(Files(amounts), () => {
+    expect run_with(options) == CommandResult {
+      exit_code: 1,
+      stderr: "variance: amounts: the costs add up to less than zero, in both the budget and the "
+        + "actual column, so write costs as positive numbers\n",
+    }
+
+    expect read_file("page.svg") is none
+  })
+}
+
+// The budgets come to less than zero only before the yen are converted.
+test "negative costs are taken if the budgets still come to more than zero" with scenarios {
+  amounts = "East,sales,USD,1000,1000\nEast,wages,USD,400,-470\nJapan,rent,JPY,-5000,-4000\n"
+  with_files(Files(amounts, rates: "JPY,0.007,0.006\n"), () => {
+    expect run_with("--bridge 2 --csv") == printed_csv([
+      "budget,,profit,Profit,635.00",
+      "driver,East,wages,Wages,870.00",
+      "driver,Japan,rent,Rent,-7.00",
+      "currency,,,Currency,-4.00",
+      "actual,,profit,Profit,1494.00",
+    ])
+  })
+}
+
+// ## Figures
+
+fn row_named(page: Page, name: Str) -> reader.Row {
+  page.rows.last_where(row => row.account() == name) else panic("it has a row")
+}
+
+// At 1.25 dollars to the euro, none of the budgets in these two tests comes to a whole cent.
+test "a budget that breaks even in another currency has no percentage" with scenarios {
+  amounts = "A,goods,EUR,900.02,950\nA,wages,EUR,450.01,450\nA,rent,EUR,450.01,450\n"
+  with_files(Files(amounts, rates: "EUR,1.25,1.5\n", accounts: samples.accounts_csv), () => {
+    profit = row_named(printed_page("--unit exact"), "Profit")
+    expect (profit.figures[0].words(), profit.percent.words()) == ("0.00", "n/m")
+  })
+}
+
+test "costs that rose in all are never shown as a saving" with scenarios {
+  amounts =
+    "A,wages,EUR,9.02,9.01\nA,rent,EUR,9.02,9.01\nA,power,EUR,9.02,9.01\nA,travel,EUR,9,9.04\n"
+  with_files(Files(amounts, rates: "EUR,1.25,1.5\n", accounts: samples.accounts_csv), () => {
+    expect row_named(printed_page("--unit exact"), "Costs").figures[2].words() == "+0.01"
+  })
+}
+
+// ## Folding
+
+// Each row's division, name and total difference.
+fn totals_on(page: Page) -> List<Text> {
+  page.rows.map(row => {
+    "{row.division()}: {row.name.words()} {row.figures[4].words()}"
+  })
+}
+
+const taxed_accounts = profit_accounts + "\ntax,Tax,profit,expense\n"
+
+test "the account that's all of the miss has a row, and costs that cancel out don't"
+    with scenarios {
+  amounts = """
+    East,sales,USD,5000,4100
+    East,wages,USD,1000,1500
+    East,rent,USD,1000,500
+    East,tax,USD,100,100
+    """
+
+  with_files(Files(amounts, accounts: taxed_accounts), () => {
+    expect totals_on(printed_page("--rows 3"))
+      == ["East: Sales −900", "East: 2 others: Costs, Tax 0", "East: Profit −900"]
+  })
+}
+
+test "the division that's all of the miss has a row, and one that's on budget doesn't"
+    with scenarios {
+  amounts = """
+    East,sales,USD,5000,4100
+    West,wages,USD,3000,5000
+    West,rent,USD,3000,1000
+    North,tax,USD,100,100
+    """
+
+  with_files(Files(amounts, accounts: taxed_accounts), () => {
+    expect totals_on(printed_page("--rows 3"))
+      == ["All divisions: Profit −900", "East: Profit −900", "2 other divisions: Profit 0"]
+  })
+}
+
+test "a lawsuit has a row among a thousand smaller differences that cancel out" with scenarios {
+  var chart = "account,name,parent,kind\nprofit,Profit,,income\n"
+    + "sales,Sales,profit,income\ncosts,Costs,profit,expense\n"
+  var amounts = ""
+  divisions = ["East", "West", "North", "South", "Central"]
+  for division in divisions {
+    amounts.add("{division},sales,USD,3000000,3000000\n{division},bank,USD,500,500\n")
+  }
+
+  for department in 1..=10 {
+    chart.add("d{department},Department {department},costs,expense\n")
+    for item in 1..=20 {
+      id = "d{department}-{item}"
+      chart.add("{id},Item {department}.{item},d{department},expense\n")
+      actual = if item % 2 == 1 { 8000 } else { 10_000 }
+      for division in divisions { amounts.add("{division},{id},USD,9000,{actual}\n") }
+    }
+  }
+
+  chart.add("bank,Bank fees,costs,expense\nlaw,Lawsuit,costs,expense\n")
+  amounts.add("North,law,USD,0,15000\n")
+  with_files(Files(amounts, accounts: chart), () => {
+    drawn = printed_page()
+    expect drawn.summary().ends_with("in USD thousands.")
+    expect totals_on(drawn).filter(row => row.contains(": Lawsuit"))
+      == ["All divisions: Lawsuit +15", "North: Lawsuit +15"]
+  })
+}
+
+// ## Axes, titles and footnotes
+
 test "two billion is labeled 2B on a page in thousands" with scenarios {
   files = Files("North,sales,USD,2400000000,2500000000\nNorth,wages,USD,2000000000,2050000000\n")
   with_files(files, () => {
@@ -246,41 +409,7 @@ test "long titles are shown in full, clear of the account names" with scenarios 
   })
 }
 
-test "a wrong command line is refused" with scenarios {
-  (arguments, message) = each(
-    ("accounts amounts rates", "--currency is needed"),
-    ("accounts amounts lost -c USD", "no such file or folder"),
-    ("accounts amounts rates -c USD --rows 2", "--rows"),
-    ("accounts amounts rates -c USD --bridge 0", "--bridge"),
-    ("accounts amounts rates -c USD --bridge 1.5", "--bridge"),
-    ("accounts amounts rates -c USD --bridge 2 --rows 9", "--rows"),
-    ("accounts amounts rates -c USD --bridge 53", "--rows"),
-    ("accounts amounts rates -c USD --bridge 9223372036854775807 --rows 3", "--rows"),
-    ("accounts amounts rates -c USD --csv", "--bridge"),
-    ("accounts amounts rates -c USD --bridge 2 --threshold 0", "--threshold"),
-    ("accounts amounts rates -c USD --bridge 2 --threshold -40 --csv", "--threshold"),
-    ("accounts amounts rates -c USD --bridge 2 --threshold 50,000", "--threshold"),
-    ("accounts amounts rates -c USD --bridge 2 --threshold 0.0001", "--threshold"),
-    ("accounts amounts rates -c USD --threshold 40", "--bridge"),
-    ("accounts amounts rates -c USD --bridge 5 --threshold 9999 --rows 12", "--rows"),
-    ("accounts amounts rates -c USD --bridge 2 --csv --rows 2", "--rows"),
-    ("accounts amounts rates -c USD -o ./amounts", "--out is one of the inputs"),
-  )
-
-  with_files(two_entries, () => {
-    result = run_command(arguments)
-    expect result.exit_code == 2 and result.stdout == "" and result.stderr.contains(message)
-  })
-}
-
-test "whatever fails, the saved page is the old one or the new one" with scenarios {
-  with_files(two_entries, () => {
-    write_file("page.svg", "last month")
-    check_all_or_nothing("{command} --rows 3 -o page.svg")
-  })
-}
-
-// ## The bridge
+// ## The bridge on the page
 
 const three_divisions = Files(
   """
@@ -358,9 +487,7 @@ test "a long code widens the page, even if the namesake is a subtotal or is unus
   })
 }
 
-fn printed_csv(lines: [Str]) -> CommandResult {
-  CommandResult { stdout: "step,division,account,name,amount\n{lines.join("\n")}\n" }
-}
+// ## The bridge as CSV
 
 test "--csv prints or saves the bridge, in cents" with scenarios {
   expected = printed_csv([
@@ -456,24 +583,6 @@ test "the CSV adds no code to a name that two accounts have" with scenarios {
   chart = profit_accounts + "\nlease,Rent,costs,expense\n"
   with_files(Files("East,lease,USD,1,3\n", accounts: chart), () => {
     expect run_with("--bridge 1 --csv").stdout.contains("\ndriver,East,lease,Rent,-2.00\n")
-  })
-}
-
-test "a line with only a space, a tab or commas is skipped in each file" with scenarios {
-  files = Files(
-    "East,sales,USD,1000,1040\n \n,,\nEurope,wages,EUR,800,790\n",
-    rates: "EUR,1.1,1.2\n\t\n",
-    accounts: profit_accounts + "\n \n",
-  )
-
-  with_files(files, () => {
-    expect run_with("--bridge 2 --csv") == printed_csv([
-      "budget,,profit,Profit,120.00",
-      "driver,East,sales,Sales,40.00",
-      "driver,Europe,wages,Wages,11.00",
-      "currency,,,Currency,-79.00",
-      "actual,,profit,Profit,92.00",
-    ])
   })
 }
 
@@ -579,107 +688,6 @@ test "a threshold names no smaller driver, and leaves the ends, Currency and the
     ) else panic("two")
 
     expect with_threshold == without and without.0.size == 3
-  })
-}
-
-// ## Folding
-
-// Each row's division, name and total difference.
-fn totals_on(page: Page) -> List<Text> {
-  page.rows.map(row => {
-    "{row.division()}: {row.name.words()} {row.figures[4].words()}"
-  })
-}
-
-const taxed_accounts = profit_accounts + "\ntax,Tax,profit,expense\n"
-
-test "the account that's all of the miss has a row, and costs that cancel out don't"
-    with scenarios {
-  amounts = """
-    East,sales,USD,5000,4100
-    East,wages,USD,1000,1500
-    East,rent,USD,1000,500
-    East,tax,USD,100,100
-    """
-
-  with_files(Files(amounts, accounts: taxed_accounts), () => {
-    expect totals_on(printed_page("--rows 3"))
-      == ["East: Sales −900", "East: 2 others: Costs, Tax 0", "East: Profit −900"]
-  })
-}
-
-test "the division that's all of the miss has a row, and one that's on budget doesn't"
-    with scenarios {
-  amounts = """
-    East,sales,USD,5000,4100
-    West,wages,USD,3000,5000
-    West,rent,USD,3000,1000
-    North,tax,USD,100,100
-    """
-
-  with_files(Files(amounts, accounts: taxed_accounts), () => {
-    expect totals_on(printed_page("--rows 3"))
-      == ["All divisions: Profit −900", "East: Profit −900", "2 other divisions: Profit 0"]
-  })
-}
-
-test "a lawsuit has a row among a thousand smaller differences that cancel out" with scenarios {
-  var chart = "account,name,parent,kind\nprofit,Profit,,income\n"
-    + "sales,Sales,profit,income\ncosts,Costs,profit,expense\n"
-  var amounts = ""
-  divisions = ["East", "West", "North", "South", "Central"]
-  for division in divisions {
-    amounts.add("{division},sales,USD,3000000,3000000\n{division},bank,USD,500,500\n")
-  }
-
-  for department in 1..=10 {
-    chart.add("d{department},Department {department},costs,expense\n")
-    for item in 1..=20 {
-      id = "d{department}-{item}"
-      chart.add("{id},Item {department}.{item},d{department},expense\n")
-      actual = if item % 2 == 1 { 8000 } else { 10_000 }
-      for division in divisions { amounts.add("{division},{id},USD,9000,{actual}\n") }
-    }
-  }
-
-  chart.add("bank,Bank fees,costs,expense\nlaw,Lawsuit,costs,expense\n")
-  amounts.add("North,law,USD,0,15000\n")
-  with_files(Files(amounts, accounts: chart), () => {
-    drawn = printed_page()
-    expect drawn.summary().ends_with("in USD thousands.")
-    expect totals_on(drawn).filter(row => row.contains(": Lawsuit"))
-      == ["All divisions: Lawsuit +15", "North: Lawsuit +15"]
-  })
-}
-
-// ## Negative costs
-
-test "costs that were exported as negative numbers are refused, and nothing is saved"
-    with scenarios {
-  amounts = "East,sales,USD,1000,1000\nEast,wages,USD,-400,-470\nEast,rent,USD,0,10\n"
-  options = each("-o page.svg", "--bridge 2 --csv")
-  with_files(Files(amounts), () => {
-    expect run_with(options) == CommandResult {
-      exit_code: 1,
-      stderr: "variance: amounts: the costs add up to less than zero, in both the budget and the "
-        + "actual column, so write costs as positive numbers\n",
-    }
-
-    expect read_file("page.svg") is none
-  })
-}
-
-// The budgets come to less than zero only before the yen are converted.
-test "negative costs are taken if the budgets still come to more than zero" with scenarios {
-  amounts = "East,sales,USD,1000,1000\nEast,wages,USD,400,-470\nJapan,rent,JPY,-5000,-4000\n"
-  with_files(Files(amounts, rates: "JPY,0.007,0.006\n"), () => {
-    expect run_with("--bridge 2 --csv") == printed_csv([
-      "budget,,profit,Profit,635.00",
-      "driver,East,wages,Wages,870.00",
-      "driver,Japan,rent,Rent,-7.00",
-      "currency,,,Currency,-4.00",
-      "actual,,profit,Profit,1494.00",
-    ])
   })
 }
 
