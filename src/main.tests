@@ -129,12 +129,20 @@ test "a wrong command line is refused" with scenarios {
     ("accounts amounts rates -c USD --threshold 40", "--bridge"),
     ("accounts amounts rates -c USD --bridge 5 --threshold 9999 --rows 12", "--rows"),
     ("accounts amounts rates -c USD --bridge 2 --csv --rows 2", "--rows"),
-    ("accounts amounts rates -c USD -o ./amounts", "--out is one of the inputs"),
   )
 
   with_files(two_entries, () => {
     result = run_command(arguments)
     expect result.exit_code == 2 and result.stdout == "" and result.stderr.contains(message)
+  })
+}
+
+test "--out can't be one of the inputs, which is left as it was" with scenarios {
+  with_files(two_entries, () => {
+    result = run_with("-o ./amounts")
+    expect result.exit_code == 2 and result.stdout == ""
+    expect result.stderr.contains("--out is one of the inputs")
+    expect read_file("amounts") == two_entries.amounts
   })
 }
 
@@ -146,6 +154,26 @@ test "whatever fails, the saved page is the old one or the new one" with scenari
 }
 
 // ## Reading the files
+
+test "a spreadsheet's export is read, and a point in it is a decimal point" with scenarios {
+  files = Files {
+    accounts: "\u{feff}Kind,Account,Note,Parent,Name\r\nIncome,profit,,,Profit\r\n"
+      + "income,sales,checked,profit,\r\nExpense, wages ,,profit,Wages\r\n",
+    amounts: "Actual,Budget,Currency,Account,Division,Note\r\n1.050,950,USD,sales,Berlin,\r\n"
+      + ",,,,,to be checked\r\n1.2E+3,1e3,EUR,wages,Berlin,\r\n",
+    rates: "Actual,Planned,Currency\r\n1.2,1.1,EUR\r\n",
+  }
+
+  with_files(files, () => {
+    expect run_with("--bridge 2 --csv") == printed_csv([
+      "budget,,profit,Profit,-150.00",
+      "driver,Berlin,sales,sales,-948.95",
+      "driver,Berlin,wages,Wages,-220.00",
+      "currency,,,Currency,-120.00",
+      "actual,,profit,Profit,-1438.95",
+    ])
+  })
+}
 
 test "a mistake in a file is reported with its line, and nothing is saved" with scenarios {
   (amounts, message) = each(
@@ -178,6 +206,15 @@ test "a line with only a space, a tab or commas is skipped in each file" with sc
       "currency,,,Currency,-79.00",
       "actual,,profit,Profit,92.00",
     ])
+  })
+}
+
+test "blank rows count in line numbers, even above the header" with scenarios {
+  amounts = "\n{samples.amounts_header}East,sales,USD,1000,1040\n ,\nEast,costs,USD,500,570\n"
+  with_files(Files { ..Files(""), amounts }, () => {
+    result = run_with()
+    expect result.exit_code == 1 and result.stdout == ""
+    expect result.stderr.contains("line 5: 'costs' is a subtotal")
   })
 }
 
@@ -249,6 +286,14 @@ test "costs that were exported as negative numbers are refused, and nothing is s
     }
 
     expect read_file("page.svg") is none
+  })
+}
+
+test "a total row is reported before negative costs" with scenarios {
+  with_files(Files("East,wages,USD,-400,-470\nTotal,wages,USD,-400,-470\n"), () => {
+    result = run_with()
+    expect result.exit_code == 1 and result.stdout == ""
+    expect result.stderr.contains("line 3: 'Total'")
   })
 }
 
@@ -529,6 +574,20 @@ test "in thousands, the CSV has a step for rounding" with scenarios {
   })
 }
 
+test "in millions, halves round away from zero, so a tenth of a cent can print as 1"
+    with scenarios {
+  with_files(Files("East,sales,USD,1000000,3500000\nEast,wages,USD,2500000,2499999.999\n"), () => {
+    expect run_with("--bridge 2 --csv --unit millions") == printed_csv([
+      "budget,,profit,Profit,-2",
+      "driver,East,sales,Sales,3",
+      "driver,East,wages,Wages,1",
+      "currency,,,Currency,0",
+      "rounding,,,Rounding,-1",
+      "actual,,profit,Profit,1",
+    ])
+  })
+}
+
 test "the CSV settles ties, names a single leftover, and quotes names" with scenarios {
   chart = "account,name,parent,kind\nprofit,,,income\n"
     + "rent,\"Rent, \"\"net\"\"\",profit,expense\nsales,Sales,profit,income\n"
@@ -635,6 +694,40 @@ test "in thousands, a threshold of 50000 keeps a driver that prints as 50" with 
       "actual,,profit,Profit,786",
     ])
   })
+}
+
+// East's sales moved by 49,900 and print as 49. West's print as 50 in both of the tests below.
+const falls_short_of_50 = "East,sales,USD,100500,150400\n"
+
+test "a driver that's smaller than one that falls short joins the others" with scenarios {
+  with_files(
+    Files(falls_short_of_50 + "West,sales,USD,100400,149600\nEast,rent,USD,0,70000\n"),
+    () => {
+      expect run_with("--bridge 3 --threshold 50000 --csv --unit thousands") == printed_csv([
+        "budget,,profit,Profit,201",
+        "driver,East,rent,Rent,-70",
+        "others,,,2 others,99",
+        "currency,,,Currency,0",
+        "actual,,profit,Profit,230",
+      ])
+    },
+  )
+}
+
+test "a driver that ties with one that falls short is still named" with scenarios {
+  with_files(
+    Files(falls_short_of_50 + "West,sales,USD,100000,149900\nEast,rent,USD,0,1000\n"),
+    () => {
+      expect run_with("--bridge 2 --threshold 50000 --csv --unit thousands") == printed_csv([
+        "budget,,profit,Profit,201",
+        "driver,West,sales,Sales,50",
+        "others,,,2 others,49",
+        "currency,,,Currency,0",
+        "rounding,,,Rounding,-1",
+        "actual,,profit,Profit,299",
+      ])
+    },
+  )
 }
 
 test "a bridge that the threshold shortens still reserves its rows" with scenarios {
