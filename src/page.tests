@@ -8,6 +8,7 @@ import ./ledger
 import ./model
 import ./reader { Element, Page }
 import ./samples
+import ./statements
 
 const teal = "#0b7f74"
 const red = "#cf3f1e"
@@ -38,9 +39,23 @@ fn figures_for(row: model.Row, unit: Unit) -> List<Text> {
     + profit.differences().map(gain => written(row.signed(gain), unit, "+"))
 }
 
-fn page_of(company: Company, limit: Limit, unit: Unit) -> Page {
-  sheet = Sheet.of(folding.fit(company.statements(), limit.rows()), unit)
-  Page.of(draw(sheet, Caption { title: "Test", currency: "USD", rates: Map() }))
+const plain_caption = Caption { title: "Test", currency: "USD", rates: Map() }
+
+// The page has a bridge if it's given a `count` of drivers.
+fn svg_of(company: Company, limit: Limit, unit: Unit?, count: Count?, caption: Caption) -> Text {
+  (chart, books) = company.books()
+  sheet = Sheet.of(folding.fit(statements.build(chart, books), limit.rows()), unit)
+  draw(sheet, caption, count.map(drivers => Bridge.of(chart, books, drivers, sheet.unit)))
+}
+
+fn page_of(
+  company: Company,
+  limit: Limit,
+  unit: Unit?,
+  count: Count? = none,
+  caption: Caption = plain_caption,
+) -> Page {
+  Page.of(svg_of(company, limit, unit, count, caption))
 }
 
 // A generated page, and the rows that it should have.
@@ -338,7 +353,7 @@ test "every axis label is clear of other text, and a space from its neighbors" (
   count: Count,
   unit: Unit,
 ) {
-  page = page_with_bridge(Company.of(recipe), limit, count, unit)
+  page = page_of(Company.of(recipe), limit, unit, count)
   for labels in [page.axes().0, page.axes().1] {
     expect reader.are_spaced(labels) and labels.all(label => page.is_legible(label))
   }
@@ -403,9 +418,9 @@ test "every rate that moved can be read in full, and takes no room from the rows
     if actual != planned { moves.push("{code} {planned} → {actual}") }
   }
 
-  sheet = Sheet.of(folding.fit(Company.of(recipe).statements(), limit.rows()), none)
+  company = Company.of(recipe)
   caption = Caption { title: "Test", currency, rates: ledger.parse_rates(rates_csv, currency) }
-  page = Page.of(draw(sheet, caption))
+  page = page_of(company, limit, none, caption: caption)
   lines = page.rate_lines().map(line => line.words())
   expect lines.join(" ")
     == if moves.is_empty() {
@@ -418,7 +433,7 @@ test "every rate that moved can be read in full, and takes no room from the rows
   expect page.rate_lines().all(line => page.is_legible(line))
 
   // Only a currency that's too wide by itself may widen the page.
-  without_rates = Page.of(draw(sheet, Caption { ..caption, rates: Map() }))
+  without_rates = page_of(company, limit, none, caption: Caption { ..caption, rates: Map() })
   expect page.rows == without_rates.rows
   expect page.rate_lines().all(line => {
     line.words().count("; ") == 0 or line.area().right() < without_rates.frame[0].number("width")
@@ -438,13 +453,6 @@ test "the legend and the hatching give each color its meaning" {
 
 // ## The bridge
 
-fn page_with_bridge(company: Company, limit: Limit, count: Count, unit: Unit) -> Page {
-  (chart, books) = company.books()
-  sheet = Sheet.of(folding.fit(company.statements(), limit.rows()), unit)
-  caption = Caption { title: "Test", currency: "USD", rates: Map() }
-  Page.of(draw(sheet, caption, Bridge.of(chart, books, count, unit)))
-}
-
 fn steps_on(page: Page) -> List<reader.BridgeRow> { page.bridge[1..page.bridge.size - 1] }
 
 test "the bridge has the model's steps, colored and flagged by their effect on profit" (
@@ -453,7 +461,7 @@ test "the bridge has the model's steps, colored and flagged by their effect on p
   unit: Unit,
 ) {
   company = Company.of(recipe)
-  page = page_with_bridge(company, :tight(3), count, unit)
+  page = page_of(company, :tight(3), unit, count)
   expected = model.bridge_of(company, count, cents_in(unit)).steps
   expect steps_on(page).size == expected.size
   for at, row in steps_on(page) {
@@ -477,7 +485,7 @@ test "the printed bridge closes, and its ends are the company's printed bottom l
   unit: Unit,
 ) {
   company = Company.of(recipe)
-  page = page_with_bridge(company, limit, count, unit)
+  page = page_of(company, limit, unit, count)
   [budget, .., actual] = page.bridge else panic("two ends")
   expect budget.figure.figure() + steps_on(page).sum(row => row.figure.figure())
     == actual.figure.figure()
@@ -496,7 +504,7 @@ test "the steps' bars follow on from zero, to the cent, on the statements' scale
   unit: Unit,
 ) {
   company = Company.of(recipe)
-  page = page_with_bridge(company, limit, count, unit)
+  page = page_of(company, limit, unit, count)
   (amounts, in_statements) = plotted(page, model.rows_of(company, limit.rows()), unit)
   in_cents = model.bridge_of(company, count, 1).steps
   var differences = copy in_statements, reached: i128 = 0
@@ -531,7 +539,7 @@ test "the bridge is above the statements, and each driver's division can be read
   unit: Unit,
 ) {
   company = with_long_names(recipe)
-  page = page_with_bridge(company, :tight(3), count, unit)
+  page = page_of(company, :tight(3), unit, count)
   expect page.bridge.filter_map(row => row.division.map(each => each.words()))
     == model.drivers_of(company, count).0.map(driver => driver.division)
   for row in page.bridge {
@@ -551,7 +559,7 @@ test "a driver's code is shown in full, exactly when another account has its nam
     }
   }
 
-  page = page_with_bridge(company, :tight(3), count, :ones)
+  page = page_of(company, :tight(3), :ones, count)
   for at, driver in model.drivers_of(company, count).0 {
     name = company.accounts[driver.account].name
     is_shared = company.accounts.count(each => each.name == name) > 1
@@ -608,9 +616,6 @@ test "no name, in any script, reorders what's beside it on the page or in a tool
     }
   }
 
-  (chart, books) = company.books()
-  sheet = Sheet.of(folding.fit(company.statements(), limit.rows()), unit)
-  bridge = Bridge.of(chart, books, count, unit)
   var rates = Map<Text, Rates>()
   for _ in 0..count {
     rates[new_name(edit rng, edit names)] = Rates { planned: 0.25, actual: 0.28 }
@@ -618,7 +623,7 @@ test "no name, in any script, reorders what's beside it on the page or in a tool
 
   title = new_name(edit rng, edit names)
   caption = Caption { title, currency: new_name(edit rng, edit names), rates }
-  for line in draw(sheet, caption, bridge).lines() {
+  for line in svg_of(company, limit, unit, count, caption).lines() {
     if not line.starts_with("<text ") and not line.starts_with("<title>") { continue }
     for stretch in reader.reordered_in(Element { source: line }.words()) {
       expect names.any(name => name.contains(stretch.trim_suffix("…")))
