@@ -1,4 +1,5 @@
 import ./companies { Company, Limit, Recipe }
+import ./comparison { expect_same_statements }
 import ./model
 import ./samples { cents, statements_of }
 
@@ -73,24 +74,10 @@ test "divisions that don't fit share the last row" {
   expect page[3].bottom_line.amounts.actual == cents(33_00)
 }
 
-fn expect_same(company: Company, line: Line, expected: model.Line) {
-  expect line.heading.name == expected.name and line.heading.kind == expected.kind
-  profit = model.profit_of(company, expected.entries)
-  expect (line.amounts.budget, line.amounts.constant, line.amounts.actual)
-    == (profit.budget, profit.constant, profit.actual)
-
-  expect line.parts.size == expected.parts.size
-  for at, part in line.parts { expect_same(company, part, expected.parts[at]) }
-}
-
 test "a page is folded as the model folds it, a line at a time" (recipe: Recipe, limit: Limit) {
   company = Company.of(recipe)
   page = fit(company.statements(), limit.rows())
-  expected = model.page_of(company, limit.rows())
-  expect page.map(each => each.title) == expected.map(each => each.title)
-  for at, statement in page {
-    expect_same(company, statement.bottom_line, expected[at].bottom_line)
-  }
+  expect_same_statements(company, page, model.page_of(company, limit.rows()))
 }
 
 // How much the entries explain, for the lines that have a row and for those that don't.

@@ -1,6 +1,7 @@
 // A slow, plain version of the spec, which works out each line from its own entries. It calls none
 // of the program's code, so that a slip there can't be in both.
 import ./companies { Company, Entry, Pick }
+import ./lines { Role }
 import ./money { Kind, Local }
 import ./threshold { Threshold }
 
@@ -35,6 +36,7 @@ fn path_to(company: Company, account: Int) -> List<Int> {
 pub data Line {
   name: Text,
   kind: Kind,
+  role: Role,
   path: List<Int>,
   entries: List<Entry>,
   parts: List<Line> = [],
@@ -50,7 +52,8 @@ fn line_for(company: Company, account: Int, entries: [Entry]) -> Line {
   }
 
   own = company.accounts[account]
-  Line { name: own.name, kind: own.kind, path: path_to(company, account), entries, parts }
+  role: Role = if parts.is_empty() { :account } else { :subtotal }
+  Line { name: own.name, kind: own.kind, role, path: path_to(company, account), entries, parts }
 }
 
 pub data Statement { title: Text, bottom_line: Line }
@@ -107,6 +110,7 @@ fn folded(line: Line, position: Int, chosen: Set<Choice>) -> Line {
   others = Line {
     name: "{rest.size} {label}: {rest.map(part => part.name).join(", ")}",
     kind: if is_mixed { line.kind } else { rest[0].kind },
+    role: :remainder,
     path: line.path + [-1],
     entries: rest.flat_map(part => part.entries),
   }

@@ -1,9 +1,9 @@
 import random { Rng }
 import unicode
 import ./companies { Company, Entry, Recipe }
+import ./comparison { expect_same_statements }
 import ./input { Problem }
 import ./model
-import ./money { Amounts }
 import ./samples { cents, in_cents, statements_of }
 
 test "one division has one statement, with just the accounts that it uses" {
@@ -28,27 +28,9 @@ test "where differences cancel out, the largest of them is the movement" {
   expect line.movement == cents(25_00 + 25_00)
 }
 
-fn expect_same(company: Company, line: Line, expected: model.Line) {
-  expect line.heading.name == expected.name and line.heading.kind == expected.kind
-  expect line.heading.role == if expected.parts.is_empty() { :account } else { :subtotal }
-
-  profit = model.profit_of(company, expected.entries)
-  expect line.amounts
-    == Amounts { budget: profit.budget, constant: profit.constant, actual: profit.actual }
-  expect line.movement == model.explained_by(company, expected)
-
-  expect line.parts.size == expected.parts.size
-  for at, part in line.parts { expect_same(company, part, expected.parts[at]) }
-}
-
 test "every line of every statement is the sum of its own entries" (recipe: Recipe) {
   company = Company.of(recipe)
-  built = company.statements()
-  expected = model.statements_of(company)
-  expect built.map(each => each.title) == expected.map(each => each.title)
-  for at, statement in built {
-    expect_same(company, statement.bottom_line, expected[at].bottom_line)
-  }
+  expect_same_statements(company, company.statements(), model.statements_of(company))
 }
 
 const spaces: List<Text> = [" ", "  ", "\t", "\u{a0}", "\u{202f}", " \u{3000}"]
