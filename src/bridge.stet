@@ -1,6 +1,6 @@
 // The steps from the whole company's budget to its actual result.
 import ./accounts { Account, Chart }
-import ./drivers { Driver, DriverLimit, Ranking, size_of }
+import ./drivers { Driver, DriverLimit, Ranking, operating_size }
 import ./folding { RowLimit }
 import ./ledger { Ledger }
 import ./money { Amounts, Basis, Cents, Kind }
@@ -182,7 +182,7 @@ spec fn is_material(
   unit: Unit,
 ) -> Bool {
   not falls_short(driver, threshold, kind, unit) and every other in named {
-    if falls_short(other, threshold, kind, unit) { size_of(other) <= size_of(driver) }
+    if falls_short(other, threshold, kind, unit) { operating_size(other) <= operating_size(driver) }
   }
 }
 

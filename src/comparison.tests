@@ -19,7 +19,7 @@ fn expect_same_line(company: Company, line: Line, expected: model.Line) {
   profit = model.profit_of(company, expected.entries)
   expect line.amounts
     == Amounts { budget: profit.budget, constant: profit.constant, actual: profit.actual }
-  expect line.movement == model.explained_by(company, expected)
+  expect line.explains == model.explained_by(company, expected)
 
   expect line.parts.size == expected.parts.size
   for at, part in line.parts { expect_same_line(company, part, expected.parts[at]) }

@@ -20,7 +20,8 @@ pub data Driver {
 // What its operating difference adds to profit.
 pub fn Driver.gain(self) -> Unrounded { @constant - @budget }
 
-pub spec fn size_of(driver: Driver) -> Int {
+// What drivers are ranked by. Unlike a line's own size, it leaves currency out.
+pub spec fn operating_size(driver: Driver) -> Int {
   max(driver.constant - driver.budget, driver.budget - driver.constant)
 }
 
@@ -42,8 +43,8 @@ pub data Ranking { named: List<Driver>, others: List<Driver> }
 // The largest are named, in order.
 pub spec fn Ranking.is_in_order(self) -> Bool {
   (every named in @named {
-    every other in @others { size_of(other) <= size_of(named) }
-  }) and every at in 1..@named.size { size_of(@named[at]) <= size_of(@named[at - 1]) }
+    every other in @others { operating_size(other) <= operating_size(named) }
+  }) and every at in 1..@named.size { operating_size(@named[at]) <= operating_size(@named[at - 1]) }
 }
 
 pub fn Ranking.of(chart: Chart, books: Ledger, limit: DriverLimit) -> Ranking {

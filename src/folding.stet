@@ -9,11 +9,11 @@ import ./wording
 // The smallest page shows the whole company, one division and the rest of them.
 pub type RowLimit = Int where it >= 3
 
-// Lines are shown in this order, lowest first. A parent moved at least as much as any of its
-// children, so it always comes before them.
+// Lines are shown in this order, lowest first. A parent explains at least as much as any of its
+// children, even if it's on budget itself, so it always comes before them.
 type Rank = (Unrounded, Int)
 
-fn rank(line: Line) -> Rank { (-line.movement, line.heading.order) }
+fn rank(line: Line) -> Rank { (-line.explains, line.heading.order) }
 
 pub fn row_count(page: [Statement]) -> Int { page.sum(each => each.bottom_line.row_count) }
 
@@ -24,29 +24,29 @@ spec fn is_alike(a: Statement, b: Statement) -> Bool {
     and a.bottom_line.amounts == b.bottom_line.amounts
 }
 
-// Whether `shown` is `whole` folded at `cutoff`. Each part that moved more than that has a row, and
-// a part that moved less has one only if there's no other like it to share a row with.
+// Whether `shown` is `whole` folded at `cutoff`. Each part that explains more than that has a row,
+// and one that explains less has a row only if there's no other like it to share one with.
 spec fn is_cut_at(shown: Line, whole: Line, cutoff: Int) -> Bool {
-  small_parts = whole.parts.count(part => part.movement < cutoff)
+  small_parts = whole.parts.count(part => part.explains < cutoff)
   shown.heading == whole.heading
     and shown.amounts == whole.amounts
     and every part in whole.parts {
-      part.movement <= cutoff or any row in shown.parts { is_cut_at(row, part, cutoff) }
+      part.explains <= cutoff or any row in shown.parts { is_cut_at(row, part, cutoff) }
     }
     and every row in shown.parts {
       is_remainder(row) or any part in whole.parts {
-        is_cut_at(row, part, cutoff) and (part.movement >= cutoff or small_parts <= 1)
+        is_cut_at(row, part, cutoff) and (part.explains >= cutoff or small_parts <= 1)
       }
     }
 }
 
 spec fn is_remainder(row: Line) -> Bool { row.heading.role == :remainder and row.parts.is_empty() }
 
-spec data Cutoff { movement: Int }
+spec data Cutoff { size: Int }
 
 spec fn is_page_cut_at(page: [Statement], all: [Statement], cutoff: Cutoff) -> Bool {
   page.size == all.size and every at in 0..all.size {
-    is_cut_at(page[at].bottom_line, all[at].bottom_line, cutoff.movement)
+    is_cut_at(page[at].bottom_line, all[at].bottom_line, cutoff.size)
   }
 }
 
@@ -83,8 +83,9 @@ spec fn shares_last_row(page: [Statement], all: [Statement]) -> Bool {
     and every basis: Basis { total_of(page[1..], basis) == total_of(all[1..], basis) }
 }
 
-// Shows the divisions whose bottom lines moved most, and adds up the others on the last row.
-// They're collapsed before they're ranked, since nothing under a bottom line will be seen.
+// Shows the divisions whose bottom lines have the largest own size, and adds up the others on the
+// last row. They're collapsed before they're ranked, since nothing under a bottom line will be
+// seen.
 fn fold_divisions(all: [Statement], limit: RowLimit) -> List<Statement> {
   require all.size > limit
   claim result.size == limit and row_count(result) == limit
@@ -114,12 +115,12 @@ fn added_up(rest: [Statement]) -> Statement {
   Statement { title: "{rest.size} other divisions", bottom_line: total.collapsed() }
 }
 
-// Returns the `room` divisions that moved most, in their usual order, and the rest.
+// Returns the `room` divisions that explain most, in their usual order, and the rest.
 fn split_divisions(divisions: [Statement], room: Size) -> (List<Statement>, List<Statement>) {
   require room <= divisions.size
   claim result.0.size == room and is_permutation(result.0 + result.1, divisions)
   claim every shown in result.0 {
-    every other in result.1 { other.bottom_line.movement <= shown.bottom_line.movement }
+    every other in result.1 { other.bottom_line.explains <= shown.bottom_line.explains }
   }
 
   var shown = divisions.sorted_by(division => rank(division.bottom_line))
@@ -128,7 +129,7 @@ fn split_divisions(divisions: [Statement], room: Size) -> (List<Statement>, List
   (shown, rest)
 }
 
-// Shows the lines that moved most, up to the first that doesn't fit, and folds the rest.
+// Shows the lines that explain most, up to the first that doesn't fit, and folds the rest.
 fn fold_accounts(all: [Statement], limit: RowLimit) -> List<Statement> {
   require all.size <= limit
   claim row_count(result) <= limit
@@ -142,7 +143,7 @@ fn fold_accounts(all: [Statement], limit: RowLimit) -> List<Statement> {
 
   // Showing one more line never saves a row, so the last one that fits can be found by halving.
   var best = all.map(collapsed), low = 0, high = ranks.size
-  spec var best_cutoff = Cutoff { movement: 1 << 127 }
+  spec var best_cutoff = Cutoff { size: 1 << 127 }
   while low < high {
     // The best page so far is cut at the last line that fitted, or above every line if none has.
     invariant is_page_cut_at(best, all, best_cutoff)
@@ -151,7 +152,7 @@ fn fold_accounts(all: [Statement], limit: RowLimit) -> List<Statement> {
     page = all.map(each => Statement { ..each, bottom_line: fold(each.bottom_line, ranks[middle]) })
     if row_count(page) <= limit {
       best = page
-      spec best_cutoff = Cutoff { movement: -ranks[middle].0 }
+      spec best_cutoff = Cutoff { size: -ranks[middle].0 }
       low = middle + 1
     } else {
       high = middle
@@ -179,19 +180,19 @@ fn fold(line: Line, last_shown: Rank) -> Line {
 
   spec cutoff = -last_shown.0
   left_out = line.parts.count(part => rank(part) > last_shown)
-  prove line.parts.count(part => part.movement < cutoff) <= left_out
+  prove line.parts.count(part => part.explains < cutoff) <= left_out
   if left_out == line.parts.size { return line.collapsed() }
 
   var shown = List<Line>(), rest = List<Line>()
   for at, part in line.parts {
     invariant is_split_of(line.parts[..at], shown, rest)
     invariant every done in line.parts[..at] {
-      done.movement <= cutoff or any row in shown { is_cut_at(row, done, cutoff) }
+      done.explains <= cutoff or any row in shown { is_cut_at(row, done, cutoff) }
     }
 
     invariant every row in shown {
       any done in line.parts {
-        is_cut_at(row, done, cutoff) and (done.movement >= cutoff or left_out == 1)
+        is_cut_at(row, done, cutoff) and (done.explains >= cutoff or left_out == 1)
       }
     }
 

@@ -20,12 +20,12 @@ test "several divisions follow the whole company" {
   expect all[0].bottom_line.amounts == in_cents(225_00, 240_00, 270_00)
 }
 
-test "where differences cancel out, the largest of them is the movement" {
+test "where differences cancel out, a subtotal explains the largest of them" {
   line = statements_of(
     "North,goods,EUR,120,100\nNorth,wages,USD,9,8\nNorth,rent,USD,1,2\n"
   )[0].bottom_line
   expect line.amounts.actual == line.amounts.budget
-  expect line.movement == cents(25_00 + 25_00)
+  expect line.explains == cents(25_00 + 25_00)
 }
 
 test "every line of every statement is the sum of its own entries" (recipe: Recipe) {

@@ -48,16 +48,16 @@ spec fn is_shared_out(
     and (every each: Driver {
       named.count_of(each) + moved.count_of(each) == all[..count].count_of(each)
     })
-    and (every at in 1..named.size { size_of(named[at]) <= size_of(named[at - 1]) })
+    and (every at in 1..named.size { operating_size(named[at]) <= operating_size(named[at - 1]) })
     and (every each in named {
-      every other in moved { size_of(other) <= size_of(each) }
+      every other in moved { operating_size(other) <= operating_size(each) }
     })
     and (moved.size == 0
       or (all[..count].has(moved[0]) and falls_short(moved[0], least, kind, unit)))
-    and (every each in moved { size_of(each) <= size_of(moved[0]) })
+    and (every each in moved { operating_size(each) <= operating_size(moved[0]) })
     and every at in 0..count {
       if falls_short(all[at], least, kind, unit) {
-        moved.size > 0 and size_of(all[at]) <= size_of(moved[0])
+        moved.size > 0 and operating_size(all[at]) <= operating_size(moved[0])
       }
     }
 }
@@ -73,11 +73,11 @@ proof fn one_more_driver(
   kind: Kind,
   unit: Unit,
 ) {
-  require every at in 1..all.size { size_of(all[at]) <= size_of(all[at - 1]) }
+  require every at in 1..all.size { operating_size(all[at]) <= operating_size(all[at - 1]) }
   require count < all.size and is_shared_out(all, count, named, moved, least, kind, unit)
 
   spec driver = all[count]
-  spec is_outranked = moved.size > 0 and size_of(moved[0]) > size_of(driver)
+  spec is_outranked = moved.size > 0 and operating_size(moved[0]) > operating_size(driver)
   spec stays = not is_outranked and not falls_short(driver, least, kind, unit)
   claim if stays {
     is_shared_out(all, count + 1, named + [driver], moved, least, kind, unit)
@@ -88,9 +88,9 @@ proof fn one_more_driver(
   }
 
   // It's no larger than those before it, and no smaller than those after it.
-  prove every each in all[..count] { size_of(driver) <= size_of(each) }
-  prove every at in count..all.size { size_of(all[at]) <= size_of(driver) }
-  prove every each in named { size_of(driver) <= size_of(each) }
+  prove every each in all[..count] { operating_size(driver) <= operating_size(each) }
+  prove every at in count..all.size { operating_size(all[at]) <= operating_size(driver) }
+  prove every each in named { operating_size(driver) <= operating_size(each) }
 
   prove is_material(driver, all, least, kind, unit) == stays
   prove all[..count + 1] == all[..count] + [driver]
