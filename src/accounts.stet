@@ -42,11 +42,11 @@ pub spec fn Chart.is_leaf(self, at: Size) -> Bool {
 }
 
 // Whether `account` is `top`, or is anywhere under it.
-pub spec fn Chart.is_within(self, account: Size, top: Size) -> Bool {
+pub spec fn Chart.is_at_or_under(self, account: Size, top: Size) -> Bool {
   decreases account
   claim if result { top <= account }
 
-  account == top or (0 < account < @accounts.size and @is_within(@parents[account], top))
+  account == top or (0 < account < @accounts.size and @is_at_or_under(@parents[account], top))
 }
 
 pub fn Chart.find(self, id: Str) -> Size? { try @positions.get(id) }

@@ -246,7 +246,7 @@ fn figure_of(driver: Driver, kind: Kind, unit: Unit) -> i128 {
 // The others have no row to agree with, so their sum is rounded just once.
 fn others_step(others: [Driver], kind: Kind, unit: Unit) -> Step {
   claim is_nearest(result.rounded, gain_of(others), kind, unit)
-  claim is_within(result.rounded, gain_of(others), 1, kind, unit)
+  claim is_off_by_at_most(result.rounded, gain_of(others), 1, kind, unit)
 
   gain = others.sum(driver => driver.gain())
   Step {

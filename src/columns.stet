@@ -19,16 +19,16 @@ const max_indent = 104.0
 const amount_bars_width = 230.0
 const difference_bars_width = 270.0
 
-pub table Figure | heading: Str {
-  budget         | "Budget"
-  actual         | "Actual"
-  operating      | "Operating"
-  currency       | "Currency"
-  difference     | "Total"
-  percent        | "%"
+pub table FigureColumn | heading: Str {
+  budget               | "Budget"
+  actual               | "Actual"
+  operating            | "Operating"
+  currency             | "Currency"
+  difference           | "Total"
+  percent              | "%"
 }
 
-pub fn Figure.text(self, row: Row, unit: Unit) -> Text {
+pub fn FigureColumn.text(self, row: Row, unit: Unit) -> Text {
   match self {
     :budget => wording.amount(row.rounded.budget, unit)
     :actual => wording.amount(row.rounded.actual, unit)
@@ -40,7 +40,7 @@ pub fn Figure.text(self, row: Row, unit: Unit) -> Text {
 }
 
 // It's none for an amount, which is neither good nor bad by itself.
-pub fn Figure.effect(self, row: Row) -> Effect? {
+pub fn FigureColumn.effect(self, row: Row) -> Effect? {
   match self {
     :budget | :actual => none
     :operating => row.rounded.effect(row.rounded.operating)
@@ -63,7 +63,7 @@ pub data Columns {
   division: Span,  // a title is never cut short, since two could then read the same
   account: Span,
   indent: F64,  // for each level of the tree
-  figures: List<(Figure, Span)>,
+  figures: List<(FigureColumn, Span)>,
   // Every row of every division is drawn to these two scales.
   amounts: Scale,
   differences: Scale,
@@ -82,7 +82,7 @@ pub fn Columns.of(sheet: Sheet, bridge: [BridgeRow]) -> Columns {
 
   account = division.next(widest(min(names, max_account_width), bridge.map(label_width)))
 
-  var figures = List<(Figure, Span)>()
+  var figures = List<(FigureColumn, Span)>()
   amounts =
     add_figures(edit figures, [:budget, :actual], account, sheet, bridge).next(amount_bars_width)
   differences = add_figures(
@@ -117,19 +117,19 @@ fn label_width(row: BridgeRow) -> F64 {
 // Adds columns to the right of `after`, and returns the last. A figure is never cut short, so the
 // page grows instead.
 fn add_figures(
-  edit placed: List<(Figure, Span)>,
-  figures: [Figure],
+  edit placed: List<(FigureColumn, Span)>,
+  columns: [FigureColumn],
   after: Span,
   sheet: Sheet,
   bridge: [BridgeRow],
 ) -> Span {
   var last = after
-  for figure in figures {
-    widths = sheet.rows().map(row => bold_width(figure.text(row, sheet.unit)))
-      + bridge.filter_map(row => if row.column == figure { bold_width(row.figure) } else { none })
-    width = widest(bold_width(figure.heading), widths)
-    last = last.next(if figure == :difference { width + flag_width } else { width })
-    placed.push((figure, last))
+  for column in columns {
+    widths = sheet.rows().map(row => bold_width(column.text(row, sheet.unit)))
+      + bridge.filter_map(row => if row.column == column { bold_width(row.figure) } else { none })
+    width = widest(bold_width(column.heading), widths)
+    last = last.next(if column == :difference { width + flag_width } else { width })
+    placed.push((column, last))
   }
 
   last

@@ -3,7 +3,7 @@ import markup
 import ./axis { Axis }
 import ./bars
 import ./bridge { Bridge }
-import ./columns { Columns, Figure, Span, flag_width, margin, padding }
+import ./columns { Columns, FigureColumn, Span, flag_width, margin, padding }
 import ./key
 import ./money { Rates }
 import ./sheet { Row, Section, Sheet }
@@ -62,13 +62,13 @@ fn column_headings(layout: Columns, unit_name: Str) -> List<Html> {
   y = headings_middle
   room = layout.account.right() - layout.division.left
   var shapes: List<Html> = [svg.text(font.shorten(unit_name, room), layout.division.left, y, font)]
-  for (figure, span) in layout.figures {
-    shapes.push(svg.text(figure.heading, digits_end(figure, span), y, font, :end))
-    if figure == :budget {
+  for (column, span) in layout.figures {
+    shapes.push(svg.text(column.heading, digits_end(column, span), y, font, :end))
+    if column == :budget {
       shapes.push(svg.text("Amounts", span.left, y - 18.0, over_columns))
     }
 
-    if figure == :operating {
+    if column == :operating {
       shapes.push(svg.text("Difference from budget", span.left, y - 18.0, over_columns))
     }
   }
@@ -76,8 +76,8 @@ fn column_headings(layout: Columns, unit_name: Str) -> List<Html> {
   shapes
 }
 
-fn digits_end(figure: Figure, span: Span) -> F64 {
-  if figure == :difference { span.right() - flag_width } else { span.right() }
+fn digits_end(column: FigureColumn, span: Span) -> F64 {
+  if column == :difference { span.right() - flag_width } else { span.right() }
 }
 
 fn draw_section(
@@ -152,13 +152,13 @@ fn draw_row(row: Row, area: Area, layout: Columns, unit: Unit) -> List<Html> {
 
   name = font.shorten(row.heading.name, layout.account.right() - name_left)
   shapes.push(svg.text(name, name_left, area.middle(), font))
-  for (figure, span) in layout.figures {
-    effect = figure.effect(row)
+  for (column, span) in layout.figures {
+    effect = column.effect(row)
     colored = Font { ..font, color: effect.map(each => Color.of(each)) else font.color }
     shapes.push(
-      svg.text(figure.text(row, unit), digits_end(figure, span), area.middle(), colored, :end)
+      svg.text(column.text(row, unit), digits_end(column, span), area.middle(), colored, :end)
     )
-    if figure == :difference and effect is some(shown) and shown != :neutral {
+    if column == :difference and effect is some(shown) and shown != :neutral {
       shapes.push(draw_flag(shown, span.right(), area.middle(), colored))
     }
   }

@@ -22,9 +22,9 @@ pub spec fn has_whole_ledger(page: [Statement], ledger: Ledger) -> Bool {
 }
 
 // The sum of the balances that are at or under an account.
-spec fn booked_within(chart: Chart, top: Size, balances: Balances, basis: Basis) -> Int {
+spec fn booked_at_or_under(chart: Chart, top: Size, balances: Balances, basis: Basis) -> Int {
   balances.entry_list()
-    .sum(entry => if chart.is_within(entry.key, top) { entry.value.on(basis) } else { 0 })
+    .sum(entry => if chart.is_at_or_under(entry.key, top) { entry.value.on(basis) } else { 0 })
 }
 
 // Whether a line, and each one under it, has its own account's name, kind and balances.
@@ -33,7 +33,7 @@ spec fn is_line_of(line: Line, chart: Chart, at: Size, balances: Balances) -> Bo
     and line.heading.name == chart.accounts[at].name
     and line.heading.kind == chart.accounts[at].kind
     and every basis: Basis {
-      line.amounts.on(basis) == booked_within(chart, at, balances, basis)
+      line.amounts.on(basis) == booked_at_or_under(chart, at, balances, basis)
     }
     and every part in line.parts {
       any child in chart.accounts[at].children { is_line_of(part, chart, child, balances) }
@@ -91,8 +91,8 @@ fn statement_for(title: Str, chart: Chart, balances: Balances, place: Place) -> 
   proved require is_on_leaves(balances, chart)
   claim result.title == title and is_statement_of(result, chart, balances)
 
-  prove every entry in balances.entry_list() { chart.is_within(entry.key, 0) } by {
-    accounts.all_are_within_the_bottom_line(chart, entry.key)
+  prove every entry in balances.entry_list() { chart.is_at_or_under(entry.key, 0) } by {
+    accounts.all_lead_to_the_bottom_line(chart, entry.key)
   }
 
   bottom_line = line_for(chart, 0, balances, place)
@@ -109,14 +109,14 @@ fn line_for(chart: Chart, at: Size, balances: Balances, place: Place) -> Line? {
   claim if result is some(line) {
     is_line_of(line, chart, at, balances)
   } else {
-    every basis: Basis { booked_within(chart, at, balances, basis) == 0 }
+    every basis: Basis { booked_at_or_under(chart, at, balances, basis) == 0 }
   }
 
   account = chart.accounts[at]
   order = at * place.count + place.position
   if account.children.is_empty() {
     prove every basis: Basis {
-      booked_within(chart, at, balances, basis) == balance_in(balances, at, basis)
+      booked_at_or_under(chart, at, balances, basis) == balance_in(balances, at, basis)
     } by {
       a_leaf_has_its_own_balance(chart, at, balances, basis)
     }
@@ -134,14 +134,14 @@ fn line_for(chart: Chart, at: Size, balances: Balances, place: Place) -> Line? {
 
     invariant every basis: Basis {
       parts.sum(part => part.amounts.on(basis))
-        == account.children[..done].sum(each => booked_within(chart, each, balances, basis))
+        == account.children[..done].sum(each => booked_at_or_under(chart, each, balances, basis))
     }
 
     if line_for(chart, child, balances, place) is some(part) { parts.push(part) }
   }
 
   prove every basis: Basis {
-    parts.sum(part => part.amounts.on(basis)) == booked_within(chart, at, balances, basis)
+    parts.sum(part => part.amounts.on(basis)) == booked_at_or_under(chart, at, balances, basis)
   } by {
     children_add_up(chart, at, balances, basis)
   }

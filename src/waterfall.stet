@@ -2,7 +2,7 @@
 import ./accounts { Account }
 import ./bars { Segment }
 import ./bridge { Bridge, Step }
-import ./columns { Figure }
+import ./columns { FigureColumn }
 import ./money { Cents }
 import ./variance { Effect }
 import ./wording { isolated }
@@ -12,7 +12,7 @@ pub data BridgeRow {
   division: Text = "",
   name: Text,
   code: Text = "",  // follows the name, which may be cut short without it
-  column: Figure,
+  column: FigureColumn,
   figure: Text,
   effect: Effect? = none,  // none for the budget and the actual amount
   bar: Segment? = none,
@@ -31,7 +31,7 @@ pub fn rows_of(bridge: Bridge) -> List<BridgeRow> {
   rows
 }
 
-fn end_row(bridge: Bridge, column: Figure, rounded: i128, exact: Cents) -> BridgeRow {
+fn end_row(bridge: Bridge, column: FigureColumn, rounded: i128, exact: Cents) -> BridgeRow {
   BridgeRow {
     name: column.heading,
     column,

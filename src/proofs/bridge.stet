@@ -2,7 +2,7 @@
 part of bridge
 
 // Whether a printed figure is no more than so many units from the gain that it stands for.
-spec fn is_within(figure: Int, gain: Int, units: Int, kind: Kind, unit: Unit) -> Bool {
+spec fn is_off_by_at_most(figure: Int, gain: Int, units: Int, kind: Kind, unit: Unit) -> Bool {
   error = figure * unit.in_unrounded - if kind == :income { gain } else { -gain }
   -units * unit.in_unrounded <= error <= units * unit.in_unrounded
 }
@@ -12,7 +12,7 @@ proof fn errors_add_up(steps: [Step], named: [Driver], kind: Kind, unit: Unit) {
   require steps.size == named.size
   require every at, driver in named { is_figure_of(steps[at].rounded, driver, kind, unit) }
   decreases named.size
-  claim is_within(steps.sum(step => step.rounded), gain_of(named), named.size, kind, unit)
+  claim is_off_by_at_most(steps.sum(step => step.rounded), gain_of(named), named.size, kind, unit)
 
   if named.size > 0 {
     errors_add_up(steps[..steps.size - 1], named[..named.size - 1], kind, unit)
@@ -27,7 +27,8 @@ proof fn close_figures_differ_little(
   kind: Kind,
   unit: Unit,
 ) {
-  require is_within(a, gain, units, kind, unit) and is_within(b, gain, 1, kind, unit)
+  require is_off_by_at_most(a, gain, units, kind, unit)
+    and is_off_by_at_most(b, gain, 1, kind, unit)
   claim -units - 1 <= b - a <= units + 1
 }
 
@@ -111,7 +112,7 @@ pub proof fn threshold_changes_no_total(
 }
 
 // In a given unit, the actual rates don't decide which drivers fall short.
-pub proof fn actual_rates_move_no_driver(
+pub proof fn threshold_ignores_actual_rates(
   chart: Chart,
   a: Ledger,
   b: Ledger,
@@ -126,5 +127,5 @@ pub proof fn actual_rates_move_no_driver(
     before == after
   }
 
-  drivers.actual_rates_change_no_driver(chart, a, b, limit)
+  drivers.ranking_ignores_actual_rates(chart, a, b, limit)
 }

@@ -37,7 +37,7 @@ pub spec fn differ_only_at_actual_rates(a: Ledger, b: Ledger) -> Bool {
 }
 
 // Wherever the rates had ended up, the same drivers would be named, in the same order.
-pub proof fn actual_rates_change_no_driver(chart: Chart, a: Ledger, b: Ledger, limit: DriverLimit) {
+pub proof fn ranking_ignores_actual_rates(chart: Chart, a: Ledger, b: Ledger, limit: DriverLimit) {
   require differ_only_at_actual_rates(a, b)
   claim if Ranking.of(chart, a, limit) returns before
       and Ranking.of(chart, b, limit) returns after {
