@@ -1,10 +1,10 @@
 // The steps from the whole company's budget to its actual result.
 import ./accounts { Account, Chart }
-import ./drivers { Driver, DriverLimit, Ranking, operating_size }
+import ./drivers { Driver, DriverLimit, Ranking, figure_of, gain_of, is_figure_of }
 import ./folding { RowLimit }
 import ./ledger { Ledger }
 import ./money { Amounts, Basis, Cents, Kind }
-import ./threshold { Threshold }
+import ./threshold { Threshold, without_immaterial }
 import ./variance { Figures, Unit, is_nearest }
 
 part proofs/bridge
@@ -66,16 +66,6 @@ spec fn has_steps_for(bridge: Bridge, ranking: Ranking, chart: Chart, books: Led
     and steps[currency_at].cause is :currency
     and steps[currency_at].rounded == bridge.rounded.currency
     and every step in steps[currency_at + 1..] { step.cause is :rounding }
-}
-
-spec fn gain_of(some_of: [Driver]) -> Int { some_of.sum(driver => driver.constant - driver.budget) }
-
-// Whether a row with the driver's amounts prints this as its operating figure.
-spec fn is_figure_of(figure: Int, driver: Driver, kind: Kind, unit: Unit) -> Bool {
-  any budget: i128 {
-    is_nearest(budget, driver.budget, kind, unit)
-      and is_nearest(budget + figure, driver.constant, kind, unit)
-  }
 }
 
 pub fn Bridge.of(
@@ -156,91 +146,6 @@ fn total_of(books: Ledger) -> Amounts {
     constant: balances.sum(each => each.constant),
     actual: balances.sum(each => each.actual),
   }
-}
-
-// An amount of profit, as a row of this kind prints it.
-spec fn printed(profit: Int, kind: Kind, unit: Unit) -> Int {
-  claim is_nearest(result, profit, kind, unit)
-
-  size = (max(profit, -profit) + unit.in_unrounded / 2) / unit.in_unrounded
-  if (profit < 0) == (kind == :income) { -size } else { size }
-}
-
-spec fn falls_short(driver: Driver, threshold: Threshold, kind: Kind, unit: Unit) -> Bool {
-  not threshold.is_at_most(
-    printed(driver.constant, kind, unit) - printed(driver.budget, kind, unit),
-    unit,
-  )
-}
-
-// Whether neither this driver nor any larger one of `named` falls short.
-spec fn is_material(
-  driver: Driver,
-  named: [Driver],
-  threshold: Threshold,
-  kind: Kind,
-  unit: Unit,
-) -> Bool {
-  not falls_short(driver, threshold, kind, unit) and every other in named {
-    if falls_short(other, threshold, kind, unit) { operating_size(other) <= operating_size(driver) }
-  }
-}
-
-// Moves the named drivers that fall short of the threshold to the others.
-fn without_immaterial(
-  take ranking: Ranking,
-  threshold: Threshold?,
-  kind: Kind,
-  unit: Unit,
-) -> Ranking {
-  proved require ranking.is_in_order()
-
-  // Every driver is still counted once, and none of the others is larger than one that's named.
-  claim every driver: Driver {
-    (result.named + result.others).count_of(driver)
-      == (ranking.named + ranking.others).count_of(driver)
-  }
-
-  claim gain_of(result.named + result.others) == gain_of(ranking.named + ranking.others)
-  claim result.named.size + result.others.size == ranking.named.size + ranking.others.size
-  claim result.is_in_order()
-  claim if threshold is some(least) {
-    every driver in result.named { not falls_short(driver, least, kind, unit) }
-  }
-
-  claim match threshold {
-    some(least) => result.named
-      == ranking.named.filter(driver => is_material(driver, ranking.named, least, kind, unit))
-    none => result == ranking
-  }
-
-  least = threshold else return ranking
-
-  // Rounding can print a driver as larger than the one before it. If that one falls short, this one
-  // has to go too, or one of the others would be larger than one that's named.
-  var named = List<Driver>(), moved = List<Driver>()
-  for at, driver in ranking.named {
-    invariant is_shared_out(ranking.named, at, named, moved, least, kind, unit)
-
-    proof one_more_driver(ranking.named, at, named, moved, least, kind, unit)
-    is_outranked = moved.first() is some(largest) and largest.gain().abs() > driver.gain().abs()
-    if not is_outranked and least.is_met_by(figure_of(driver, kind, unit), unit) {
-      named.push(driver)
-    } else {
-      moved.push(driver)
-    }
-  }
-
-  Ranking { named, others: moved + ranking.others }
-}
-
-// As on the driver's own row, this is the gap between two rounded amounts.
-fn figure_of(driver: Driver, kind: Kind, unit: Unit) -> i128 {
-  claim is_figure_of(result, driver, kind, unit)
-  claim result == printed(driver.constant, kind, unit) - printed(driver.budget, kind, unit)
-
-  budget = variance.in_unit(driver.budget, kind, unit)
-  variance.in_unit(driver.constant, kind, unit) - budget
 }
 
 // The others have no row to agree with, so their sum is rounded just once.

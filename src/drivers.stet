@@ -1,7 +1,8 @@
 // Finds the accounts that moved the bottom line, and ranks them across all the divisions.
 import ./accounts { Chart }
 import ./ledger { Balances, Ledger, sum_of }
-import ./money { Unrounded }
+import ./money { Kind, Unrounded }
+import ./variance { Unit, is_nearest }
 
 part proofs/drivers
 
@@ -23,6 +24,35 @@ pub fn Driver.gain(self) -> Unrounded { @constant - @budget }
 // What drivers are ranked by. Unlike a line's own size, it leaves currency out.
 pub spec fn operating_size(driver: Driver) -> Int {
   max(driver.constant - driver.budget, driver.budget - driver.constant)
+}
+
+pub spec fn gain_of(some_of: [Driver]) -> Int {
+  some_of.sum(driver => driver.constant - driver.budget)
+}
+
+// As on the driver's own row, this is the gap between two rounded amounts.
+pub fn figure_of(driver: Driver, kind: Kind, unit: Unit) -> i128 {
+  claim is_figure_of(result, driver, kind, unit)
+  claim result == printed(driver.constant, kind, unit) - printed(driver.budget, kind, unit)
+
+  budget = variance.in_unit(driver.budget, kind, unit)
+  variance.in_unit(driver.constant, kind, unit) - budget
+}
+
+// Whether a row with the driver's amounts prints this as its operating figure.
+pub spec fn is_figure_of(figure: Int, driver: Driver, kind: Kind, unit: Unit) -> Bool {
+  any budget: i128 {
+    is_nearest(budget, driver.budget, kind, unit)
+      and is_nearest(budget + figure, driver.constant, kind, unit)
+  }
+}
+
+// An amount of profit, as a row of this kind prints it.
+pub spec fn printed(profit: Int, kind: Kind, unit: Unit) -> Int {
+  claim is_nearest(result, profit, kind, unit)
+
+  size = (max(profit, -profit) + unit.in_unrounded / 2) / unit.in_unrounded
+  if (profit < 0) == (kind == :income) { -size } else { size }
 }
 
 // Whether the ledger has this account, with these amounts, and they differ.
