@@ -1,6 +1,6 @@
 // The steps from the whole company's budget to its actual result.
 import ./accounts { Account, Chart }
-import ./drivers { Driver, DriverLimit, Ranking, figure_of, gain_of, is_figure_of }
+import ./drivers { Driver, DriverLimit, Ranking, figure_of, gain_of, is_figure_of, printed }
 import ./folding { RowLimit }
 import ./ledger { Ledger }
 import ./money { Amounts, Basis, Cents, Kind }
@@ -49,10 +49,25 @@ pub spec fn shows_whole_ledger(figures: Figures, books: Ledger, kind: Kind, unit
 
 // The named drivers come first, then any others, and then currency. Only rounding may follow.
 spec fn has_steps_for(bridge: Bridge, ranking: Ranking, chart: Chart, books: Ledger) -> Bool {
-  (kind, unit, steps) = (bridge.rounded.kind, bridge.unit, bridge.steps)
-  (named, others) = (ranking.named, ranking.others)
-  currency_at = named.size + Int(others.size > 0)
+  steps = bridge.steps
+  currency_at = ranking.named.size + Int(ranking.others.size > 0)
   currency_at < steps.size <= currency_at + 2
+    and begins_with_drivers(steps, ranking, chart, books, bridge.rounded.kind, bridge.unit)
+    and steps[currency_at].cause is :currency
+    and steps[currency_at].rounded == bridge.rounded.currency
+    and every step in steps[currency_at + 1..] { step.cause is :rounding }
+}
+
+spec fn begins_with_drivers(
+  steps: [Step],
+  ranking: Ranking,
+  chart: Chart,
+  books: Ledger,
+  kind: Kind,
+  unit: Unit,
+) -> Bool {
+  (named, others) = (ranking.named, ranking.others)
+  named.size + Int(others.size > 0) <= steps.size
     and every at, driver in named {
       steps[at].cause is :driver(division, account)
         and books.divisions.keys().get(driver.division) == division
@@ -63,9 +78,6 @@ spec fn has_steps_for(bridge: Bridge, ranking: Ranking, chart: Chart, books: Led
       or (steps[named.size].cause is :others(count)
         and count == others.size
         and is_nearest(steps[named.size].rounded, gain_of(others), kind, unit)))
-    and steps[currency_at].cause is :currency
-    and steps[currency_at].rounded == bridge.rounded.currency
-    and every step in steps[currency_at + 1..] { step.cause is :rounding }
 }
 
 pub fn Bridge.of(
@@ -105,35 +117,12 @@ pub fn Bridge.of(
   total = total_of(books)
   exact = Figures.of(total, bottom_line.kind, :exact)
   rounded = Figures.of(total, bottom_line.kind, unit)
-
   ranking = without_immaterial(Ranking.of(chart, books, limit), threshold, bottom_line.kind, unit)
-  divisions = books.divisions.keys()
-  var steps = ranking.named.map(driver => Step {
-    cause: :driver(divisions[driver.division], chart.accounts[driver.account]),
-    exact: figure_of(driver, bottom_line.kind, :exact),
-    rounded: figure_of(driver, bottom_line.kind, unit),
-  })
 
-  proof errors_add_up(steps, ranking.named, bottom_line.kind, unit)
-  if not ranking.others.is_empty() {
-    steps.push(others_step(ranking.others, bottom_line.kind, unit))
-  }
-
-  proof close_figures_differ_little(
-    steps.sum(step => step.rounded),
-    rounded.operating,
-    total.constant - total.budget,
-    steps.size,
-    bottom_line.kind,
-    unit,
-  )
-
+  var steps = operating_steps(ranking, chart, books, bottom_line.kind, unit)
+  proof operating_gap_is_small(steps, total, rounded, unit)
   steps.push(Step { cause: :currency, exact: exact.currency, rounded: rounded.currency })
-  gap = rounded.difference - steps.sum(step => step.rounded)
-  if gap != 0 {
-    steps.push(Step { cause: :rounding, exact: 0, rounded: gap })
-  }
-
+  if rounding_step(steps, rounded) is some(step) { steps.push(step) }
   Bridge { bottom_line, exact, rounded, steps, unit, shared_names: chart.shared_names() }
 }
 
@@ -148,6 +137,36 @@ fn total_of(books: Ledger) -> Amounts {
   }
 }
 
+// A step for each named driver, and then one for any others.
+fn operating_steps(
+  ranking: Ranking,
+  chart: Chart,
+  books: Ledger,
+  kind: Kind,
+  unit: Unit,
+) -> List<Step> {
+  claim result.size == ranking.named.size + Int(ranking.others.size > 0)
+  claim begins_with_drivers(result, ranking, chart, books, kind, unit)
+  claim every at, driver in ranking.named {
+    result[at].rounded == printed(driver.constant, kind, unit) - printed(driver.budget, kind, unit)
+  }
+
+  // Each step is at most one unit out, which is what keeps the step for rounding small.
+  spec gain = gain_of(ranking.named + ranking.others)
+  claim is_off_by_at_most(result.sum(step => step.rounded), gain, result.size, kind, unit)
+
+  divisions = books.divisions.keys()
+  var steps = ranking.named.map(driver => Step {
+    cause: :driver(divisions[driver.division], chart.accounts[driver.account]),
+    exact: figure_of(driver, kind, :exact),
+    rounded: figure_of(driver, kind, unit),
+  })
+
+  proof errors_add_up(steps, ranking.named, kind, unit)
+  if not ranking.others.is_empty() { steps.push(others_step(ranking.others, kind, unit)) }
+  steps
+}
+
 // The others have no row to agree with, so their sum is rounded just once.
 fn others_step(others: [Driver], kind: Kind, unit: Unit) -> Step {
   claim is_nearest(result.rounded, gain_of(others), kind, unit)
@@ -159,6 +178,12 @@ fn others_step(others: [Driver], kind: Kind, unit: Unit) -> Step {
     exact: variance.in_unit(gain, kind, :exact),
     rounded: variance.in_unit(gain, kind, unit),
   }
+}
+
+// What the printed steps lack to reach the bottom line's printed difference, if anything.
+fn rounding_step(steps: [Step], bottom_line: Figures) -> Step? {
+  gap = bottom_line.difference - steps.sum(step => step.rounded)
+  if gap == 0 { none } else { Step { cause: :rounding, exact: 0, rounded: gap } }
 }
 
 pub fn Cause.name(self) -> Text {

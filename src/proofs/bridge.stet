@@ -19,15 +19,13 @@ proof fn errors_add_up(steps: [Step], named: [Driver], kind: Kind, unit: Unit) {
   }
 }
 
-proof fn close_figures_differ_little(
-  a: Int,
-  b: Int,
-  gain: Int,
-  units: Int,
-  kind: Kind,
-  unit: Unit,
-) {
-  require is_off_by_at_most(a, gain, units, kind, unit)
-    and is_off_by_at_most(b, gain, 1, kind, unit)
-  claim -units - 1 <= b - a <= units + 1
+// The steps and the bottom line's operating figure are close to the same gain, and so to each
+// other.
+proof fn operating_gap_is_small(steps: [Step], total: Amounts, row: Figures, unit: Unit) {
+  spec sum = steps.sum(step => step.rounded)
+
+  require is_off_by_at_most(sum, total.constant - total.budget, steps.size, row.kind, unit)
+  require row.shows(total, row.kind, unit)
+
+  claim -steps.size - 1 <= row.operating - sum <= steps.size + 1
 }
