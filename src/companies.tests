@@ -1,8 +1,10 @@
 // Generated companies, and the three files that describe them.
 import random { Rng }
 import ./accounts { Chart }
+import ./amounts_file
 import ./ledger { Ledger }
 import ./money { Kind }
+import ./rates_file
 import ./statements { Statement }
 
 // `parent` is a position in the company's list, where the bottom line is first.
@@ -227,8 +229,8 @@ pub fn Company.amounts_csv(self) -> Text {
 // What the program reads from the files.
 pub fn Company.books(self) -> (Chart, Ledger) {
   chart = accounts.parse(@accounts_csv())
-  rates = ledger.parse_rates(@rates_csv(), "USD")
-  books = ledger.parse_amounts(@amounts_csv(), chart, rates)
+  rates = rates_file.parse(@rates_csv(), "USD")
+  books = amounts_file.parse(@amounts_csv(), chart, rates)
   (chart, books)
 }
 

@@ -4,6 +4,7 @@ import io
 import system
 import unicode
 import ./accounts { Chart }
+import ./amounts_file
 import ./bridge { Bridge }
 import ./drivers { DriverLimit }
 import ./export
@@ -11,6 +12,7 @@ import ./folding { RowLimit }
 import ./input { Problem }
 import ./ledger { Ledger }
 import ./page { Caption }
+import ./rates_file
 import ./sheet { Sheet }
 import ./statements { Statement }
 import ./threshold { Threshold }
@@ -115,9 +117,8 @@ fn read_books(options: Options) -> (Chart, Ledger) {
   }
 
   chart = parse_file(options.accounts, text => accounts.parse(text))
-  rates =
-    parse_file(options.rates, text => ledger.parse_rates(text, unicode.trim(options.currency)))
-  books = parse_file(options.amounts, text => ledger.parse_amounts(text, chart, rates))
+  rates = parse_file(options.rates, text => rates_file.parse(text, unicode.trim(options.currency)))
+  books = parse_file(options.amounts, text => amounts_file.parse(text, chart, rates))
   (chart, books)
 }
 

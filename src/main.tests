@@ -101,7 +101,7 @@ test "the command prints the page that its files and options ask for" (
 ) with scenarios {
   company = Company.of(recipe)
   sheet = Sheet.of(folding.fit(company.statements(), limit.rows()), unit)
-  rates = ledger.parse_rates(company.rates_csv(), "USD")
+  rates = rates_file.parse(company.rates_csv(), "USD")
   used = Map.of(company.entries, entry => (entry.currency.code, rates[entry.currency.code]))
   expected = page.draw(sheet, Caption { title: "May", currency: "USD", rates: used })
   with_files(Files.of(company), () => {

@@ -4,8 +4,8 @@ import random { Rng }
 import unicode
 import ./companies { Company, Count, Entry, Limit, Recipe }
 import ./folding
-import ./ledger
 import ./model
+import ./rates_file
 import ./reader { Element, Page }
 import ./samples
 import ./statements
@@ -419,7 +419,7 @@ test "every rate that moved can be read in full, and takes no room from the rows
   }
 
   company = Company.of(recipe)
-  caption = Caption { title: "Test", currency, rates: ledger.parse_rates(rates_csv, currency) }
+  caption = Caption { title: "Test", currency, rates: rates_file.parse(rates_csv, currency) }
   page = page_of(company, limit, none, caption: caption)
   lines = page.rate_lines().map(line => line.words())
   expect lines.join(" ")

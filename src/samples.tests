@@ -1,7 +1,9 @@
 // A small company for the tests to share.
 import ./accounts { Chart }
+import ./amounts_file
 import ./ledger { Ledger }
 import ./money { Amounts, Cents, Unrounded }
+import ./rates_file
 import ./statements { Statement }
 
 pub const accounts_csv = """
@@ -31,8 +33,8 @@ pub fn in_cents(budget: Cents, constant: Cents, actual: Cents) -> Amounts {
 
 pub fn books_of(rows: Str) -> (Chart, Ledger) {
   chart = accounts.parse(accounts_csv)
-  rates = ledger.parse_rates(rates_csv, "USD")
-  books = ledger.parse_amounts(amounts_header + rows, chart, rates)
+  rates = rates_file.parse(rates_csv, "USD")
+  books = amounts_file.parse(amounts_header + rows, chart, rates)
   (chart, books)
 }
 
