@@ -32,13 +32,19 @@ pub fn draw(sheet: Sheet, caption: Caption, bridge: Bridge? = none) -> Text {
   var top = table_top
   has_bridge = bridge is not none
   if has_bridge {
-    content.append(draw_bridge(bridge_rows, top, layout, axes))
-    top += row_height * F64(bridge_rows.size) + section_gap
+    content.append(draw_section("Bridge", bridge_rows, top, layout, axes, (row, area) => {
+      svg.group(row.tooltip, draw_bridge_row(row, area, layout))
+    }))
+
+    top += section_height(bridge_rows.size)
   }
 
   for section in sheet.sections {
-    content.append(draw_section(section, top, layout, axes, sheet.unit))
-    top += row_height * F64(section.rows.size) + section_gap
+    content.append(draw_section(section.title, section.rows, top, layout, axes, (row, area) => {
+      svg.group(tooltip(section, row), draw_statement_row(row, area, layout, sheet.unit))
+    }))
+
+    top += section_height(section.rows.size)
   }
 
   (notes, foot) =
@@ -80,36 +86,22 @@ fn digits_end(column: FigureColumn, span: Span) -> F64 {
   if column == :difference { span.right() - flag_width } else { span.right() }
 }
 
-fn draw_section(
-  section: Section,
+// This includes the gap below it.
+fn section_height(row_count: Int) -> F64 { row_height * F64(row_count) + section_gap }
+
+// Draws a statement or the bridge: its title, its grid lines and its rows, the last on a band.
+fn draw_section<T>(
+  title: Str,
+  rows: [T],
   top: F64,
   layout: Columns,
   axes: [Axis],
-  unit: Unit,
+  draw_row: fn(T, Area) -> Html,
 ) -> List<Html> {
-  rows = List.filled_by(section.rows.size, at => {
-    row = section.rows[at]
-    svg.group(tooltip(section, row), draw_row(row, row_area(layout, top, at), layout, unit))
-  })
-
-  framed(section.title, rows, top, layout, axes)
-}
-
-fn draw_bridge(bridge: [BridgeRow], top: F64, layout: Columns, axes: [Axis]) -> List<Html> {
-  rows = List.filled_by(bridge.size, at => {
-    row = bridge[at]
-    svg.group(row.tooltip, draw_bridge_row(row, row_area(layout, top, at), layout))
-  })
-
-  framed("Bridge", rows, top, layout, axes)
-}
-
-// Gives some rows their title, their grid lines and a band behind the last one.
-fn framed(title: Str, rows: [Html], top: F64, layout: Columns, axes: [Axis]) -> List<Html> {
   last_row = row_area(layout, top, rows.size - 1)
   var shapes: List<Html> = [svg.rect(last_row, :band)]
   for each in axes { shapes.append(each.grid(top, last_row.bottom())) }
-  shapes.extend(rows)
+  for at, row in rows { shapes.push(draw_row(row, row_area(layout, top, at))) }
 
   font = Font { weight: :bold }
   shapes.push(svg.text(title, layout.division.left, top + row_height / 2.0, font))
@@ -138,7 +130,7 @@ fn tooltip(section: Section, row: Row) -> Text {
     + "total {wording.change(exact.difference, :exact)}"
 }
 
-fn draw_row(row: Row, area: Area, layout: Columns, unit: Unit) -> List<Html> {
+fn draw_statement_row(row: Row, area: Area, layout: Columns, unit: Unit) -> List<Html> {
   var shapes = List<Html>()
   name_left = layout.account.left + layout.indent * F64(row.depth)
   if row.is_open {
@@ -153,14 +145,13 @@ fn draw_row(row: Row, area: Area, layout: Columns, unit: Unit) -> List<Html> {
   name = font.shorten(row.heading.name, layout.account.right() - name_left)
   shapes.push(svg.text(name, name_left, area.middle(), font))
   for (column, span) in layout.figures {
-    effect = column.effect(row)
-    colored = Font { ..font, color: effect.map(each => Color.of(each)) else font.color }
-    shapes.push(
-      svg.text(column.text(row, unit), digits_end(column, span), area.middle(), colored, :end)
-    )
-    if column == :difference and effect is some(shown) and shown != :neutral {
-      shapes.push(draw_flag(shown, span.right(), area.middle(), colored))
+    cell = Cell {
+      text: column.text(row, unit),
+      effect: column.effect(row),
+      is_flagged: column == :difference,
     }
+
+    add_cell(edit shapes, cell, digits_end(column, span), area.middle(), font)
   }
 
   shapes.append(bars.amounts(row.exact, layout.amounts, area.middle()))
@@ -172,7 +163,7 @@ fn draw_bridge_row(row: BridgeRow, area: Area, layout: Columns) -> List<Html> {
   // Most of the row is empty, so a line leads the eye from its name to its figure and its bar.
   var shapes: List<Html> = [svg.horizontal_rule(area.x, area.right(), area.y, :grid)]
   middle = area.middle()
-  font = Font { weight: if row.effect is none { :bold } else { :normal } }
+  font = Font { weight: if row.is_end { :bold } else { :normal } }
   if not row.division.is_empty() {
     shapes.push(svg.text(row.division, layout.division.left, middle, font))
   }
@@ -180,22 +171,28 @@ fn draw_bridge_row(row: BridgeRow, area: Area, layout: Columns) -> List<Html> {
   name = font.shorten(row.name, layout.account.width - font.width(row.code))
   shapes.push(svg.text(isolated(name) + row.code, layout.account.left, middle, font))
 
-  colored = Font { ..font, color: row.effect.map(each => Color.of(each)) else font.color }
   (_, span) =
     layout.figures.first_where(each => each.0 == row.column) else panic("every figure has a column")
-  shapes.push(svg.text(row.figure, span.right(), middle, colored, :end))
 
-  // The flag fits in the gap before the next column.
-  if row.effect is some(effect) and effect != :neutral {
-    shapes.push(draw_flag(effect, span.right() + flag_width, middle, colored))
-  }
+  // These columns have no room set aside for a flag, but it fits in the gap before the next one.
+  cell = Cell { text: row.figure, effect: row.effect, is_flagged: true }
+  add_cell(edit shapes, cell, span.right(), middle, font)
 
   if row.bar is some(bar) { shapes.push(bar.draw(layout.differences, middle)) }
   shapes
 }
 
-fn draw_flag(effect: Effect, right: F64, middle: F64, font: Font) -> Html {
-  svg.text(flag(effect), right, middle, Font { ..font, size: 10.0 }, :end)
+// One figure of a row. An amount has no effect, since it's neither good nor bad by itself.
+data Cell { text: Str, effect: Effect?, is_flagged: Bool }
+
+// Writes a figure that ends at `right`, in the color of its effect, and then any flag.
+fn add_cell(edit shapes: List<Html>, cell: Cell, right: F64, middle: F64, font: Font) {
+  colored = Font { ..font, color: cell.effect.map(each => Color.of(each)) else font.color }
+  shapes.push(svg.text(cell.text, right, middle, colored, :end))
+  if cell.is_flagged and cell.effect is some(effect) and effect != :neutral {
+    small = Font { ..colored, size: 10.0 }
+    shapes.push(svg.text(flag(effect), right + flag_width, middle, small, :end))
+  }
 }
 
 // Says the same as the color, for a page that's printed in gray.

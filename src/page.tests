@@ -497,6 +497,19 @@ test "the printed bridge closes, and its ends are the company's printed bottom l
     == bottom_line.figures[..2].map(each => (each.words(), each.number("x")))
 }
 
+test "only the bridge's two ends are bold, and they have no flag" (
+  recipe: Recipe,
+  count: Count,
+  unit: Unit,
+) {
+  page = page_of(Company.of(recipe), :tight(3), unit, count)
+  for at, row in page.bridge {
+    is_end = at == 0 or at == page.bridge.size - 1
+    expect row.texts.all(text => (text.attribute("font-weight") == "bold") == is_end)
+    if is_end { expect row.flag is none }
+  }
+}
+
 test "the steps' bars follow on from zero, to the cent, on the statements' scale of differences" (
   recipe: Recipe,
   limit: Limit,

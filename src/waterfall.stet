@@ -14,7 +14,8 @@ pub data BridgeRow {
   code: Text = "",  // follows the name, which may be cut short without it
   column: FigureColumn,
   figure: Text,
-  effect: Effect? = none,  // none for the budget and the actual amount
+  is_end: Bool = false,    // whether it's the budget or the actual amount, and not a step
+  effect: Effect? = none,  // an amount is neither good nor bad by itself
   bar: Segment? = none,
   tooltip: Text,
 }
@@ -36,6 +37,7 @@ fn end_row(bridge: Bridge, column: FigureColumn, rounded: i128, exact: Cents) ->
     name: column.heading,
     column,
     figure: wording.amount(rounded, bridge.unit),
+    is_end: true,
     tooltip: "{isolated(bridge.bottom_line.name)}: {column.name} {wording.amount(exact, :exact)}",
   }
 }
