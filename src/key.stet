@@ -96,32 +96,28 @@ fn wrapped(phrases: [Text], room: F64) -> List<Text> {
   lines
 }
 
-const footnote_line_height = 16.0
+// The note about the rates, in lines that fit in `room` if they can.
+pub fn rate_lines(rates_used: Map<Text, Rates>, currency: Str, room: F64) -> List<Text> {
+  wrapped(rate_phrases(rates_used, currency), room)
+}
 
-const bridge_note =
+pub const differences_note =
+  "Differences are actual minus budget, with the operating part at the planned rate. "
+    + "Amounts have one scale for all divisions, and differences have another."
+
+pub const bridge_note =
   "The bridge is the whole company's. Its steps are signed by their effect on the "
     + "bottom line, and each bar starts where the last one ended."
 
-// Returns the notes, and the area that they take, which is wider than `room` if a line is.
-pub fn footnotes(
-  rates_used: Map<Text, Rates>,
-  currency: Str,
-  has_bridge: Bool,
-  left: F64,
-  top: F64,
-  room: F64,
-) -> (List<Html>, Area) {
-  var notes: List<Text> = [
-    "Differences are actual minus budget, with the operating part at the planned rate. "
-      + "Amounts have one scale for all divisions, and differences have another.",
-    "{wording.not_meaningful}: the budget is zero or has the opposite sign. "
-      + "Percentages come from unrounded amounts. Each row adds up exactly, but a rounded column may not.",
-  ]
+pub const figures_note = "{wording.not_meaningful}: the budget is zero or has the opposite sign. "
+  + "Percentages come from unrounded amounts. Each row adds up exactly, but a rounded column may not."
 
-  if has_bridge { notes.insert(1, bridge_note) }
+const footnote_line_height = 16.0
 
+// Returns the drawn lines, and the area that they take, which is wider than `room` if a line is.
+pub fn footnotes(lines: [Text], left: F64, top: F64, room: F64) -> (List<Html>, Area) {
   var shapes = List<Html>(), area = Area { x: left, y: top, width: room, height: 0.0 }
-  for line in notes + wrapped(rate_phrases(rates_used, currency), room) {
+  for line in lines {
     shapes.push(svg.text(line, left, area.bottom() + footnote_line_height / 2.0, small_print))
     area.width = max(area.width, small_print.width(line).ceil())
     area.height += footnote_line_height

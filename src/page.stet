@@ -29,14 +29,14 @@ pub fn draw(sheet: Sheet, caption: Caption, bridge: Bridge? = none) -> Text {
   axes = [Axis.of(layout.amounts, sheet.unit), Axis.of(layout.differences, sheet.unit)]
   for each in axes { content.append(each.labels(headings_middle)) }
 
-  var top = table_top
-  has_bridge = bridge is not none
-  if has_bridge {
+  var top = table_top, notes: List<Text> = [key.differences_note]
+  if bridge is not none {
     content.append(draw_section("Bridge", bridge_rows, top, layout, axes, (row, area) => {
       svg.group(row.tooltip, draw_bridge_row(row, area, layout))
     }))
 
     top += section_height(bridge_rows.size)
+    notes.push(key.bridge_note)
   }
 
   for section in sheet.sections {
@@ -47,9 +47,10 @@ pub fn draw(sheet: Sheet, caption: Caption, bridge: Bridge? = none) -> Text {
     top += section_height(section.rows.size)
   }
 
-  (notes, foot) =
-    key.footnotes(caption.rates, caption.currency, has_bridge, margin, top + section_gap, width)
-  content.append(notes)
+  notes.push(key.figures_note)
+  notes.append(key.rate_lines(caption.rates, caption.currency, width))
+  (footnotes, foot) = key.footnotes(notes, margin, top + section_gap, width)
+  content.append(footnotes)
   svg.document(foot.right() + margin, foot.bottom() + margin, caption.title, content)
 }
 

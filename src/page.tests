@@ -510,6 +510,14 @@ test "only the bridge's two ends are bold, and they have no flag" (
   }
 }
 
+test "the note on the bridge follows the one on differences, and only if there's a bridge" {
+  company = Company.of(Recipe { tree: :ladder, sizes: :tiny, seed: 0 })
+  (count, opening) = each((Count.of(2), "The bridge is"), (none, "n/m: "))
+  texts = page_of(company, :tight(3), :ones, count).texts().map(text => text.words())
+  first = texts.find_where(words => words.starts_with("Differences are")) else panic("a note")
+  expect texts[first + 1].starts_with(opening)
+}
+
 test "the steps' bars follow on from zero, to the cent, on the statements' scale of differences" (
   recipe: Recipe,
   limit: Limit,
