@@ -8,10 +8,11 @@ import ./wording
 
 const label_font = Font { size: 10.5, color: :muted }
 
-// Labels get the first gap if a round step allows it, and always the second, which is just over a
-// space.
-const label_gap = 12.0
-const min_label_gap = 3.0
+// The room between labels that makes an axis easy to read.
+const preferred_gap = 12.0
+
+// Just over a space. Any closer, and two labels read as one.
+const min_gap = 3.0
 
 // A label counts in `multiple`s of the page's unit, which keeps it to six digits or fewer.
 // The suffix names what one of those is in the reporting currency, whatever the unit.
@@ -21,25 +22,31 @@ pub fn Axis.of(scale: Scale, unit: Unit) -> Axis {
   (multiple, suffix) = abbreviation(scale.largest() / unit.in_cents, unit)
   var axis = Axis { scale, unit, multiple, suffix }
   widest = label_font.width(axis.label(-scale.largest()))
-  axis.ticks = scale.ticks(multiple * unit.in_cents, widest + label_gap)
-  while axis.is_crowded() { axis.ticks = every_other(axis.ticks) }
+  axis.ticks = axis.choose_ticks(widest + preferred_gap)
   axis
 }
 
-fn Axis.is_crowded(self) -> Bool {
-  for at in 1..@ticks.size {
-    (left, right) = (@ticks[at - 1], @ticks[at])
-    halves = (label_font.width(@label(left)) + label_font.width(@label(right))) / 2.0
-    if @scale.length(right - left) < halves + min_label_gap { return true }
+// Goes by the shortest round step that's at least `preferred_spacing` long. If there's none, close
+// labels are better than only a zero, so the longest step or its double will do if they stay apart.
+fn Axis.choose_ticks(self, preferred_spacing: F64) -> List<Cents> {
+  steps = @scale.round_steps(@multiple * @unit.in_cents)
+  if steps.first_where(step => @scale.length(step) >= preferred_spacing) is some(step) {
+    return @scale.ticks(step)
   }
 
-  false
+  longest = steps.last() else return [0]
+  fallbacks = [@scale.ticks(longest), @scale.ticks(2 * longest)]
+  fallbacks.first_where(ticks => @keeps_labels_apart(ticks)) else [0]
 }
 
-// Zero is always kept.
-fn every_other(ticks: [Cents]) -> List<Cents> {
-  step = ticks[1] - ticks[0]
-  ticks.filter(tick => tick % (2 * step) == 0)
+fn Axis.keeps_labels_apart(self, ticks: [Cents]) -> Bool {
+  for at in 1..ticks.size {
+    (left, right) = (ticks[at - 1], ticks[at])
+    halves = (label_font.width(@label(left)) + label_font.width(@label(right))) / 2.0
+    if @scale.length(right - left) < halves + min_gap { return false }
+  }
+
+  true
 }
 
 fn abbreviation(largest_figure: i128, unit: Unit) -> (i128, Text) {

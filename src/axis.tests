@@ -12,6 +12,15 @@ test "labels are in the page's unit, and thin out as they get longer" {
   expect labels_of([12_000_00], :exact) == ["0", "5,000", "10,000"]
 }
 
+test "ticks are round, and leave room for their labels" {
+  scale = Scale.covering([-130, 270], 0.0, 200.0)
+  axis = Axis { scale, unit: :exact, multiple: 1, suffix: "" }
+  expect axis.choose_ticks(50.0) == [-100, 0, 100, 200]
+  expect axis.choose_ticks(51.0) == [0, 200]
+  expect Axis { ..axis, multiple: 1000 }.choose_ticks(10.0) == [0]
+  expect labels_of([0, 0], :ones) == ["0"]
+}
+
 test "every other label is dropped only if two would be less than a space apart" {
   expect labels_of([-495_000_00, 495_000_00], :ones) == ["−400,000", "0", "400,000"]
   expect labels_of([-400_000_00, 400_000_00], :ones)

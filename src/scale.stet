@@ -21,12 +21,24 @@ pub fn Scale.x(self, amount: Cents) -> F64 { @left + @length(amount - @low) }
 // The end that's furthest from zero.
 pub fn Scale.largest(self) -> Cents { max(-@low, @high) }
 
-// Round amounts to label, `spacing` apart if they can be. The step is 1, 2 or 5 times a power of
+// The steps that would put a tick beside zero, shortest first. Each is 1, 2 or 5 times a power of
 // ten times `unit`.
-pub fn Scale.ticks(self, unit: Cents, spacing: F64) -> List<Cents> {
+pub fn Scale.round_steps(self, unit: Cents) -> List<Cents> {
   require unit > 0
 
-  step = @step(unit, spacing)
+  var steps = List<Cents>(), power = unit
+  while power <= @largest() {
+    steps.extend([power, 2 * power, 5 * power])
+    power *= 10
+  }
+
+  steps.filter(step => step <= @largest())
+}
+
+// The multiples of `step` that are on the scale. Zero is always one of them.
+pub fn Scale.ticks(self, step: Cents) -> List<Cents> {
+  require step > 0
+
   var ticks = List<Cents>(), tick = @low / step * step
   while tick <= @high {
     ticks.push(tick)
@@ -34,17 +46,4 @@ pub fn Scale.ticks(self, unit: Cents, spacing: F64) -> List<Cents> {
   }
 
   ticks
-}
-
-// A step that would leave zero as the only tick is too long, even if the last one was a bit tight.
-fn Scale.step(self, unit: Cents, spacing: F64) -> Cents {
-  var step = unit, power = unit
-  loop {
-    for multiple in [2, 5, 10] {
-      if @length(step) >= spacing or multiple * power > @largest() { return step }
-      step = multiple * power
-    }
-
-    power *= 10
-  }
 }

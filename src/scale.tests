@@ -7,12 +7,12 @@ test "a scale reaches from the lowest amount to the highest, and includes zero" 
 
 test "with nothing to show, zero is in the middle" {
   scale = Scale.covering([0, 0], 0.0, 200.0)
-  expect scale.x(0) == 100.0 and scale.ticks(100, 40.0) == [0]
+  expect scale.x(0) == 100.0 and scale.round_steps(100) == [] and scale.ticks(100) == [0]
 }
 
-test "ticks are round, and leave room for their labels" {
+test "steps are round, and reach as far as the scale does" {
   scale = Scale.covering([-130, 270], 0.0, 200.0)
-  expect scale.ticks(1, 50.0) == [-100, 0, 100, 200]
-  expect scale.ticks(1, 51.0) == [0, 200]
-  expect scale.ticks(1000, 10.0) == [0]
+  expect scale.round_steps(10) == [10, 20, 50, 100, 200]
+  expect scale.ticks(100) == [-100, 0, 100, 200]
+  expect Scale.covering([-500], 0.0, 200.0).round_steps(100) == [100, 200, 500]
 }
