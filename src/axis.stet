@@ -14,12 +14,21 @@ const preferred_gap = 12.0
 // Just over a space. Any closer, and two labels read as one.
 const min_gap = 3.0
 
-// A label counts in `multiple`s of the page's unit, which keeps it to six digits or fewer.
-// The suffix names what one of those is in the reporting currency, whatever the unit.
+// These two keep a label to six digits and one comma or point. So on a page in cents, labels lose
+// their decimals before they'd read 1,000.00, and in any unit they get a suffix before 1,000,000.
+const drop_cents_from: Cents = 1000_00
+const abbreviate_from = 1_000_000
+
+// A label counts in `multiple`s of `unit`. The suffix names what one of those is in the reporting
+// currency, whatever the unit.
 pub type Axis { scale: Scale, unit: Unit, multiple: i128, suffix: Text, ticks: List<Cents> = [] }
 
-pub fn Axis.of(scale: Scale, unit: Unit) -> Axis {
-  (multiple, suffix) = abbreviation(scale.largest() / unit.in_cents, unit)
+pub fn Axis.of(scale: Scale, page_unit: Unit) -> Axis {
+  drops_cents = page_unit == :exact and scale.largest() >= drop_cents_from
+  unit = if drops_cents { Unit.ones } else { page_unit }
+  multiple = multiple_for(scale.largest() / unit.in_cents)
+  suffix = if multiple == 1 { "" } else { suffix_for(multiple * unit.in_cents) }
+
   var axis = Axis { scale, unit, multiple, suffix }
   widest = label_font.width(axis.label(-scale.largest()))
   axis.ticks = axis.choose_ticks(widest + preferred_gap)
@@ -49,37 +58,31 @@ fn Axis.keeps_labels_apart(self, ticks: [Cents]) -> Bool {
   true
 }
 
-fn abbreviation(largest_figure: i128, unit: Unit) -> (i128, Text) {
-  if largest_figure < 100_000 { return (1, "") }
+// How many units a label counts in: 1, or else the power of 1,000 that leaves it three digits at
+// most.
+fn multiple_for(largest_figure: i128) -> i128 {
+  if largest_figure < abbreviate_from { return 1 }
 
-  var multiple: i128 = if unit == :exact { 100 } else { 1 }, zeros = zeros_in(unit)
-  if largest_figure / multiple < 1_000_000 { return (multiple, "") }
-  while largest_figure / multiple >= 1000 {
-    multiple *= 1000
-    zeros += 3
-  }
-
-  (
-    multiple,
-    match zeros {
-      6 => "M"
-      9 => "B"
-      12 => "T"
-      else => "e{zeros}"
-    },
-  )
+  var multiple: i128 = 1
+  while largest_figure / multiple >= 1000 { multiple *= 1000 }
+  multiple
 }
 
-table zeros_in(unit: Unit) -> Int {
-  :exact or :ones => 0
-  :thousands      => 3
-  :millions       => 6
+// Names a power of ten in the reporting currency.
+fn suffix_for(amount: Cents) -> Text {
+  zeros = "{amount / Unit.ones.in_cents}".count("0")
+  match zeros {
+    6 => "M"
+    9 => "B"
+    12 => "T"
+    else => "e{zeros}"
+  }
 }
 
 fn Axis.label(self, tick: Cents) -> Text {
   if tick == 0 { return "0" }
   count = tick / (@multiple * @unit.in_cents)
-  wording.amount(count, if @multiple == 1 { @unit } else { :ones }) + @suffix
+  wording.amount(count, @unit) + @suffix
 }
 
 pub fn Axis.labels(self, middle: F64) -> List<Html> {

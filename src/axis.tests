@@ -27,6 +27,13 @@ test "every other label is dropped only if two would be less than a space apart"
     == ["−400,000", "−200,000", "0", "200,000", "400,000"]
 }
 
+test "labels lose their cents from 1,000, and get a suffix from 1,000,000" {
+  expect labels_of([999_99], :exact) == ["0", "500.00"]
+  expect labels_of([1000_00], :exact) == ["0", "500", "1,000"]
+  expect labels_of([999_999_99], each(:exact, :ones)) == ["0", "500,000"]
+  expect labels_of([1_000_000_00], each(:exact, :ones)) == ["0", "1M"]
+}
+
 test "long labels are abbreviated" {
   expect labels_of([2_000_000_000_00], :exact) == ["0", "1B", "2B"]
   expect labels_of([-12_000_000_00], :ones) == ["−10M", "−5M", "0"]
