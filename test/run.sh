@@ -19,3 +19,7 @@ test "$(grep -c ' others' full.svg)" -eq 0
 # The file is well-formed XML, whatever is in a name.
 draw --title "$(printf 'R&D <b> "]]>\001')" -o odd.svg
 python3 -c 'import sys, xml.dom.minidom; xml.dom.minidom.parse(sys.argv[1])' odd.svg
+
+# README.md shows the CSV that the example gives.
+sed -n '/^    step,/,/^    actual,/s/^    //p' "$example/../README.md" > shown.csv
+draw --bridge 3 --csv | cmp - shown.csv
