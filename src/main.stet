@@ -79,6 +79,11 @@ fn sheet_and_bridge(
   }
 
   sheet = Sheet.of(fitted_statements(chart, books, rows), options.unit)
+
+  // The company's bottom line has the whole ledger, as the bridge's ends do.
+  prove sheet.sections[0].rows.last() is some(row)
+    and bridge.shows_whole_ledger(row.rounded, books, chart.accounts[0].kind, sheet.unit)
+
   above = options.bridge.map(limit => Bridge.of(chart, books, limit, sheet.unit, options.threshold))
   (sheet, above)
 }
