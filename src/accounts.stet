@@ -115,6 +115,7 @@ fn arrange(declared: Map<Text, Declared>) -> Chart {
     below = children.get(ids[at]) else continue
     level = accounts[at].level + 1
     for child in below {
+      // Each child goes at the end, after its parent, so the list is still a tree.
       invariant is_tree(accounts, parents) and at < ids.size == accounts.size
 
       if level >= max_levels {
